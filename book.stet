@@ -1,0 +1,120 @@
+// The stock, the offers that hold part of it, and the answers that each level has had.
+import sorted { SortedMap }
+
+// An offer of one unit. It can be accepted before `expires`, but not at that moment.
+pub data Offer { id: Int, level: Size, price: Int, expires: Moment }
+
+// What became of the offers at one level. One that expired counts as declined.
+pub data Tally { open: Size = 0, accepted: Size = 0, declined: Size = 0 }
+
+// The offer has expired or been answered, or it was never made.
+pub data NotOpen { id: Int }
+
+pub NotOpen is Shown {
+  fn text(self) -> Text { "offer {@id} isn't open" }
+}
+
+pub type Book {
+  pub readonly stock: Size,
+  pub readonly accepted: Size = 0,
+  pub readonly open: Map<Int, Offer> = Map(),
+  pub readonly tallies: List<Tally>,
+  pub readonly last_id: Int = 0,
+
+  // The open offers by (expiry, id), so that finding the expired ones doesn't visit the rest.
+  deadlines: SortedMap<(Moment, Int), ()> = SortedMap.new(),
+}
+  claim @open.size + @accepted <= @stock
+  claim every id, offer in @open {
+    id == offer.id and id <= @last_id and offer.level < @tallies.size
+  }
+  claim @deadlines.is_valid()
+  claim every id, offer in @open { @deadlines.has((offer.expires, id)) }
+  claim every entry in @deadlines.entries() {
+    @open.get(entry.key.1) is some(offer) and offer.expires == entry.key.0
+  }
+  claim every method { @tallies.size == old @tallies.size }
+
+pub fn Book.new(stock: Size, levels: Size) -> Book {
+  Book { stock, tallies: List.filled(levels, Tally {}) }
+}
+
+// The units that are neither sold nor held for an open offer.
+pub fn Book.free(self) -> Int { @stock - @accepted - @open.size }
+
+// Holds a unit for a new offer.
+pub fn Book.add(edit self, level: Size, price: Int, expires: Moment) -> Offer {
+  require @free() > 0, level < @tallies.size
+
+  claim result == Offer { id: old @last_id + 1, level, price, expires } and @last_id == result.id
+  claim @open.get(result.id) == result
+  claim every other: Int {
+    other == result.id or @open.get(other) == (old @open).get(other)
+  }
+
+  claim @accepted == old @accepted and @stock == old @stock
+
+  @last_id += 1
+  offer = Offer { id: @last_id, level, price, expires }
+  @open[offer.id] = offer
+  _ = @deadlines.put((expires, offer.id), ())
+  @tallies[level].open += 1
+  offer
+}
+
+// Closes an offer with its answer, and returns it.
+pub fn Book.answer(edit self, id: Int, is_accepted: Bool, now: Moment) -> Offer fails NotOpen {
+  claim succeeds == ((old @open).get(id) is some(offer) and now < offer.expires)
+  claim if succeeds { (old @open).get(id) == result and not @open.has(id) }
+  claim if fails { identical(self, old self) }
+  claim every other: Int { other == id or @open.get(other) == (old @open).get(other) }
+  claim @accepted == old @accepted + if succeeds and is_accepted { 1 } else { 0 }
+  claim @stock == old @stock and @last_id == old @last_id
+
+  offer = @open.get(id) else fail NotOpen { id }
+  if offer.has_expired(now) { fail NotOpen { id } }
+  @close(offer, is_accepted)
+  offer
+}
+
+// Closes the offers whose time is up, which frees their units.
+pub fn Book.expire(edit self, now: Moment) {
+  claim only_expired(old @open, @open, now)
+  claim every _, offer in @open { now < offer.expires }
+  claim @accepted == old @accepted and @stock == old @stock and @last_id == old @last_id
+
+  while @deadlines.first() is some(soonest) {
+    invariant only_expired(old @open, @open, now)
+    decreases @open.size
+
+    offer = @open.get(soonest.key.1) else panic("only an open offer has a deadline")
+    if not offer.has_expired(now) { return }
+    @close(offer, false)
+  }
+}
+
+fn Offer.has_expired(self, now: Moment) -> Bool { now >= @expires }
+
+fn Book.close(edit self, offer: Offer, is_accepted: Bool) {
+  proved require @open.get(offer.id) == offer
+
+  @open.swap_remove(offer.id)
+  _ = @deadlines.remove((offer.expires, offer.id))
+
+  edit tally = @tallies[offer.level]
+  tally.open -= 1
+  if is_accepted {
+    tally.accepted += 1
+    @accepted += 1
+  } else {
+    tally.declined += 1
+  }
+}
+
+// No offer has been added or altered, and any that's gone had run out of time.
+pub spec fn only_expired(before: Map<Int, Offer>, after: Map<Int, Offer>, now: Moment) -> Bool {
+  every id: Int {
+    after.get(id) == before.get(id)
+      or (not after.has(id) and before.get(id) is some(offer) and offer.expires <= now)
+  }
+}
