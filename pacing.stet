@@ -1,0 +1,85 @@
+// Decides what to offer for a given acceptance curve, so that the stock lasts and earns the most.
+import math { tau }
+import ./book { Tally }
+import ./curve { Chance }
+
+// Offer the level `cheaper` with the chance `cheaper_share`, and otherwise `dearer`. They're either
+// neighbors or the same level.
+pub data Plan { cheaper: Size, dearer: Size, cheaper_share: Chance }
+  where 0 <= dearer - cheaper <= 1
+
+fn Plan.only(level: Size) -> Plan { Plan { cheaper: level, dearer: level, cheaper_share: 0.0 } }
+
+// The average, over the plan's offers, of a value that depends on the level.
+fn Plan.average(self, value: fn(Size) -> F64) -> F64 {
+  @cheaper_share * value(@cheaper) + (1.0 - @cheaper_share) * value(@dearer)
+}
+
+// What's left to sell, and to whom. The unsold units include those that open offers hold.
+pub data Outlook { unsold: Size, opportunities: Size, tallies: [Tally] }
+
+// Returns the sales for each opportunity that would just use up the stock. An open offer counts for
+// the part of a unit that it's likely to take.
+pub fn Outlook.pace(self, chances: [Chance]) -> F64 {
+  var spare = F64(@unsold)
+  for level, tally in @tallies { spare -= F64(tally.open) * chances[level] }
+
+  // Any opportunity that comes after the expected ones is treated as the last.
+  spare / F64(max(@opportunities, 1))
+}
+
+// Returns the plan that earns the most without selling faster than `pace`, or the top level if even
+// that's too fast. A level's margin is what a sale there gains over keeping the unit.
+pub fn best_plan(margins: [F64], chances: [Chance], pace: F64) -> Plan {
+  require margins.size == chances.size, chances.size >= 1
+
+  claim result.dearer < chances.size
+
+  first_slow = chances.find_where(chance => chance <= pace) else return Plan.only(chances.size - 1)
+  var best = Plan.only(first_slow)
+  for level in first_slow + 1..chances.size {
+    if earning(Plan.only(level), margins, chances) > earning(best, margins, chances) {
+      best = Plan.only(level)
+    }
+  }
+
+  if first_slow == 0 { return best }
+
+  // The level below sells too fast alone, but some share of it meets the pace exactly.
+  (fast, slow) = (chances[first_slow - 1], chances[first_slow])
+  cheaper_share = (pace - slow) / (fast - slow)
+  mix = Plan { cheaper: first_slow - 1, dearer: first_slow, cheaper_share }
+  if earning(mix, margins, chances) > earning(best, margins, chances) { mix } else { best }
+}
+
+fn earning(plan: Plan, margins: [F64], chances: [Chance]) -> F64 {
+  plan.average(level => margins[level] * chances[level])
+}
+
+// Returns the units that are left on average, if the curve is right and the plan is kept to the
+// end.
+pub fn Outlook.expected_leftover(self, chances: [Chance], plan: Plan) -> F64 {
+  rate = plan.average(level => chances[level])
+  var sales = F64(@opportunities) * rate
+  var variance = sales * (1.0 - rate)
+  for level, tally in @tallies {
+    held_sales = F64(tally.open) * chances[level]
+    sales += held_sales
+    variance += held_sales * (1.0 - chances[level])
+  }
+
+  // The normal curve has a tail of negative sales, which could leave more than there is.
+  min(mean_positive_part(F64(@unsold) - sales, variance.sqrt()), F64(@unsold))
+}
+
+// Returns the mean of max(x, 0) for a normally distributed x. Bad luck leaves units over and good
+// luck can't sell more than there are, so even a plan that's exactly on pace expects some leftover.
+fn mean_positive_part(mean: F64, deviation: F64) -> F64 {
+  if deviation <= 0.0 { return max(mean, 0.0) }
+  z = mean / deviation
+  chance_positive = (-z / 2.0.sqrt()).erfc() / 2.0
+  density = (-z * z / 2.0).exp() / tau.sqrt()
+
+  // Far out in the tail the two terms cancel, and rounding could leave their sum below 0.
+  max(mean * chance_positive + deviation * density, 0.0)
+}
