@@ -1,3 +1,180 @@
-// Learns what price or incentive to offer from yes-or-no answers.
+// Learns what price or incentive to offer from yes-or-no answers, and paces a limited stock.
+//
+//     var seats = Learner(Terms { prices: [20, 30, 40], stock: 50, opportunities: 400, lifetime: 10m })
+//     quote = seats.offer(now) else return  // There's none if no seat is free.
+//     price = seats.accept(quote.offer.id, now)
+//
+// An incentive is a negative price. The package uses no clock: each call is told the time.
 
 pub module
+
+import random
+import ./book { Book }
+import ./curve { Belief, Estimate }
+import ./ladder { Ladder }
+import ./pacing { Outlook }
+
+pub type Chance = curve.Chance
+
+pub type Offer = book.Offer
+pub type NotOpen = book.NotOpen
+pub type Plan = pacing.Plan
+
+pub data Terms {
+  // The ladder, in any order and any unit. To pay a reward of 5, use a price of -5.
+  prices: List<Int>,
+
+  // How many offers can be accepted in all.
+  stock: Size,
+
+  // How many more times you expect to call `offer`.
+  opportunities: Size,
+
+  // How long an offer stays open if it isn't answered.
+  lifetime: Duration,
+
+  // How many levels of the ladder an offer may be from the one before it.
+  max_step: Size = 1,
+
+  // What a unit is worth if it's left over. If a task that's left undone costs you 9, this is -9.
+  leftover_value: Int = 0,
+}
+
+pub type BadTerms = no_prices | no_lifetime | no_step | nothing_to_gain
+
+pub BadTerms is Shown {
+  fn text(self) -> Text {
+    match self {
+      :no_prices => "the ladder needs at least one price"
+      :no_lifetime => "an offer's lifetime has to be more than 0"
+      :no_step => "max_step has to be at least 1"
+      :nothing_to_gain => "every price is below leftover_value, so every sale would be a loss"
+    }
+  }
+}
+
+// The chance that an offer at this price is accepted, and a range that's 90% likely to hold it.
+pub data Point { price: Int, chance: Chance, low: Chance, high: Chance }
+
+pub data Forecast {
+  // A point for each level, from the lowest price up.
+  curve: List<Point>,
+
+  // The best levels to offer from here on, if the curve is right.
+  plan: Plan,
+
+  // The units that this plan leaves over, on average.
+  expected_leftover: F64,
+}
+
+// An offer, and the forecast just after it was made.
+pub data Quote { offer: Offer, forecast: Forecast }
+
+pub type Learner {
+  ladder: Ladder,
+  book: Book,
+  lifetime: Duration,
+  leftover_value: Int,
+  rng: random.Rng,
+
+  // The level of the latest offer.
+  level: Size? = none,
+
+  pub readonly opportunities: Size,
+}
+  claim @book.tallies.size == @ladder.prices.size
+  claim if @level is some(level) { level < @ladder.prices.size }
+
+// The same terms, seed and calls always give the same offers.
+pub fn Learner.new(terms: Terms, seed: Int = 0) -> Learner fails BadTerms {
+  if terms.prices.is_empty() { fail :no_prices }
+  if terms.lifetime <= 0s { fail :no_lifetime }
+
+  // With no step, every offer would be stuck at the first guess.
+  if terms.max_step < 1 { fail :no_step }
+
+  // This is most likely a ladder of incentives whose leftover_value was forgotten.
+  if terms.prices.all(price => price < terms.leftover_value) { fail :nothing_to_gain }
+
+  ladder = Ladder(terms.prices, terms.max_step)
+  Learner {
+    book: Book(terms.stock, ladder.prices.size),
+    ladder,
+    lifetime: terms.lifetime,
+    leftover_value: terms.leftover_value,
+    rng: random.new(seed),
+    opportunities: terms.opportunities,
+  }
+}
+
+// Uses up one opportunity. Makes an offer and holds a unit for it, or returns none if every unit is
+// sold or held.
+pub fn Learner.offer(edit self, now: Moment) -> Quote? {
+  @book.expire(now)
+  if @book.free() == 0 {
+    @use_opportunity()
+    return none
+  }
+
+  estimates = Belief(@book.tallies).estimates()
+  level = @choose_level(estimates)
+  offer = @book.add(level, @ladder.prices[level], now + @lifetime)
+  @level = level
+  @use_opportunity()
+  Quote { offer, forecast: @forecast_from(estimates) }
+}
+
+// Records a yes, and returns the price that was offered.
+pub fn Learner.accept(edit self, id: Int, now: Moment) -> Int fails NotOpen {
+  @book.answer(id, true, now).price
+}
+
+// Records a no, which frees the offer's unit. An offer that's left to expire counts as a no too.
+pub fn Learner.decline(edit self, id: Int, now: Moment) fails NotOpen {
+  _ = @book.answer(id, false, now)
+}
+
+// Closes the offers that have expired, and returns the forecast without using an opportunity.
+pub fn Learner.forecast(edit self, now: Moment) -> Forecast {
+  @book.expire(now)
+  @forecast_from(Belief(@book.tallies).estimates())
+}
+
+pub fn Learner.stock(self) -> Size { @book.stock }
+
+// The count of offers that have been accepted.
+pub fn Learner.accepted(self) -> Size { @book.accepted }
+
+// The count of open offers. One that has expired is counted until the next `offer` or `forecast`.
+pub fn Learner.open(self) -> Size { @book.open.size }
+
+// More opportunities may come than were expected.
+fn Learner.use_opportunity(edit self) {
+  if @opportunities > 0 { @opportunities -= 1 }
+}
+
+fn Learner.choose_level(edit self, estimates: [Estimate]) -> Size {
+  plan = @plan_for(estimates.map(estimate => estimate.chance))
+  target = if @rng.chance(plan.cheaper_share) { plan.cheaper } else { plan.dearer }
+  @ladder.step_toward(@level else target, target)
+}
+
+fn Learner.plan_for(self, chances: [Chance]) -> Plan {
+  margins = @ladder.prices.map(price => F64(i128(price) - @leftover_value))
+  pacing.best_plan(margins, chances, @outlook().pace(chances))
+}
+
+fn Learner.outlook(self) -> Outlook {
+  Outlook { unsold: @stock() - @accepted(), opportunities: @opportunities, tallies: @book.tallies }
+}
+
+fn Learner.forecast_from(self, estimates: [Estimate]) -> Forecast {
+  chances = estimates.map(estimate => estimate.chance)
+  plan = @plan_for(chances)
+  points = List.filled_by(estimates.size, level => {
+    Estimate { chance, low, high } = estimates[level]
+    Point { price: @ladder.prices[level], chance, low, high }
+  })
+
+  Forecast { curve: points, plan, expected_leftover: @outlook().expected_leftover(chances, plan) }
+}

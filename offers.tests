@@ -1,0 +1,89 @@
+const start = Moment.from_seconds(1_800_000_000)
+
+fn seats(stock: Size, opportunities: Size) -> Terms {
+  Terms { prices: [10, 20, 30, 40, 50], stock, opportunities, lifetime: 10m }
+}
+
+fn Learner.must_offer(edit self, now: Moment) -> Quote { @offer(now) else panic("a unit is free") }
+
+test "terms that can't work are refused" {
+  terms = seats(5, 50)
+  expect Learner(Terms { ..terms, prices: [] }) fails :no_prices
+  expect Learner(Terms { ..terms, lifetime: each(0s, -1s) }) fails :no_lifetime
+  expect Learner(Terms { ..terms, max_step: 0 }) fails :no_step
+  expect Learner(Terms { ..terms, prices: [-1, -2] }) fails :nothing_to_gain
+  expect Learner(Terms { ..terms, prices: [-1, -2], leftover_value: -3 }) succeeds
+}
+
+test "an offer comes with the curve and the expected leftover" {
+  var learner = Learner(seats(100, 10))
+  Quote { offer, forecast } = learner.must_offer(start)
+  expect offer.expires == start + 10m and forecast.curve[offer.level].price == offer.price
+  expect forecast.curve.map(point => point.price) == [10, 20, 30, 40, 50]
+  expect 90.0 < forecast.expected_leftover < 100.0
+  expect forecast == learner.forecast(start) and learner.opportunities == 9
+}
+
+test "the last unit is held until its offer is declined or expires" {
+  var learner = Learner(seats(1, 10))
+  first = learner.must_offer(start).offer
+  expect learner.offer(start + 9m) is none
+
+  learner.decline(first.id, start + 9m)
+  second = learner.must_offer(start + 9m).offer
+  third = learner.must_offer(second.expires).offer
+
+  // The unit has gone to the third offer, so even a clock that jumps back can't revive the second.
+  expect learner.accept(second.id, start) fails NotOpen { id: second.id }
+  expect learner.accept(third.id, second.expires) == third.price
+  expect learner.offer(start + 24h) is none
+  expect learner.forecast(start + 24h).expected_leftover == 0.0
+}
+
+test "an open offer keeps its price while later ones move away" {
+  var learner = Learner(seats(1000, 100))
+  early = learner.must_offer(start).offer
+  var latest = early
+  for _ in 0..60 {
+    latest = learner.must_offer(start).offer
+    if latest.price < early.price or early.price == 10 {
+      _ = learner.accept(latest.id, start)
+    } else {
+      learner.decline(latest.id, start)
+    }
+  }
+
+  expect latest.price != early.price
+  expect learner.accept(early.id, start + 9m) == early.price
+}
+
+test "an offer that expires lowers the curve as a decline does" {
+  var ignored = Learner(seats(5, 50)), declined = Learner(seats(5, 50))
+  before = ignored.must_offer(start)
+  declined.decline(declined.must_offer(start).offer.id, start)
+
+  after = ignored.forecast(start + 10m)
+  expect after == declined.forecast(start + 10m)
+  expect after.curve[before.offer.level].chance < before.forecast.curve[before.offer.level].chance
+}
+
+test "offers go on when more opportunities come than were expected" {
+  var learner = Learner(seats(3, each(0, 1)))
+  for _ in 0..3 { expect learner.offer(start) is not none }
+  expect learner.opportunities == 0
+}
+
+test "the largest numbers and times work" {
+  var learner = Learner(Terms {
+    prices: [Int.min_value(), 0, Int.max_value()],
+    stock: each(1, 1 << 56),
+    opportunities: each(0, 1 << 56),
+    lifetime: Duration.from_seconds(Int.max_value()),
+    max_step: 1 << 56,
+    leftover_value: each(Int.min_value(), Int.max_value()),
+  })
+
+  quote = learner.must_offer(start)
+  expect 0.0 <= quote.forecast.expected_leftover <= F64(learner.stock())
+  expect learner.accept(quote.offer.id, start + 1_000_000h) == quote.offer.price
+}
