@@ -5,14 +5,15 @@
 // all of those curves at once, which is how levels share evidence: a yes also speaks for the
 // cheaper levels, and a no against the dearer ones.
 import math { pi }
+import random { Rng }
 import ./book { Tally }
 
 const cell_count = 256
 
-// Before any answers, a curve is expected to drop about this many times, however long the ladder
-// is. If it were expected to drop at every level, a long ladder would need many answers to learn of
-// a cliff or a flat stretch.
-const usual_drops = 4.0
+// Before any answers, a curve on a long ladder is expected to drop about this many times. If it
+// were expected to drop at every level, it would take many answers to learn of a cliff or a flat
+// stretch. In simulated markets, 6 earned a little more than 4 or 10.
+const usual_drops = 6.0
 
 // The share of the belief that lies below an estimate's `low`, and the share above its `high`.
 const tail = 0.05
@@ -73,9 +74,13 @@ pub fn Belief.new(tallies: [Tally]) -> Belief {
 // Adds two weights that are given as logarithms. Returns the sum's logarithm, and the first
 // weight's share of the sum.
 fn add_logs(first: F64, second: F64) -> (F64, F64) {
+  // Most pairs are so far apart that the smaller weight would be lost in rounding.
+  if first - second > 40.0 { return (first, 1.0) }
+  if second - first > 40.0 { return (second, 0.0) }
+
   ratio = (-(first - second).abs()).exp()
   share = (if first >= second { 1.0 } else { ratio }) / (1.0 + ratio)
-  (max(first, second) + ratio.log1p(), share)
+  (max(first, second) + (1.0 + ratio).ln(), share)
 }
 
 pub fn Belief.levels(self) -> Size { @moves.size }
@@ -107,6 +112,22 @@ pub fn Belief.estimates(self) -> List<Estimate> {
   }
 
   estimates
+}
+
+// Draws one curve, each as often as it's believed. Draws differ most where the answers say least.
+pub fn Belief.draw(self, edit rng: Rng) -> List<Chance> {
+  claim result.size == @levels()
+
+  var chances = List<Chance>(), index = cell_count - 1
+  for level, moves in @moves {
+    if level == 0 or not rng.chance(moves[index].stay) {
+      while index > 0 and not rng.chance(moves[index].land) { index -= 1 }
+    }
+
+    chances.push(cells[index].middle)
+  }
+
+  chances
 }
 
 // Returns the first cell at which the weights, which add up to 1, have reached this share.

@@ -1,3 +1,5 @@
+import random
+
 // Each pair is a level's count of yeses and of noes.
 fn believe(answers: [(Size, Size)]) -> Belief {
   Belief(answers.map(((accepted, declined)) => Tally { accepted, declined }))
@@ -96,4 +98,18 @@ test "a range holds its estimate even when the belief is lopsided" {
   answers[11] = (0, 4)
   answers[27] = (0, 47_174)
   expect fit(answers).all(estimate => estimate.low <= estimate.chance <= estimate.high)
+}
+
+test "drawn curves never rise, and average out to the estimates" {
+  belief = believe([(3, 1), (0, 0), (2, 6), (5, 5), (0, 0)])
+  var rng = random.new(1)
+  draws = List.filled_by(5000, _ => belief.draw(edit rng))
+  expect draws.all(drawn => drawn.reversed().is_sorted())
+
+  for level, estimate in belief.estimates() {
+    var total = 0.0
+    for drawn in draws { total += drawn[level] }
+    expect (total / 5000.0).is_near(estimate.chance, 0.01)
+    expect 4400 < draws.count(drawn => estimate.low <= drawn[level] <= estimate.high) < 4700
+  }
 }

@@ -77,13 +77,15 @@ pub type Learner {
   leftover_value: Int,
   rng: random.Rng,
 
-  // The level of the latest offer.
+  // The level of the latest offer, and the level that it was a step toward.
   level: Size? = none,
+  target: Size? = none,
 
   pub readonly opportunities: Size,
 }
   claim @book.tallies.size == @ladder.prices.size
   claim if @level is some(level) { level < @ladder.prices.size }
+  claim if @target is some(target) { target < @ladder.prices.size }
 
 // The same terms, seed and calls always give the same offers.
 pub fn Learner.new(terms: Terms, seed: Int = 0) -> Learner fails BadTerms {
@@ -116,10 +118,13 @@ pub fn Learner.offer(edit self, now: Moment) -> Quote? {
     return none
   }
 
-  estimates = Belief(@book.tallies).estimates()
-  level = @choose_level(estimates)
+  belief = Belief(@book.tallies)
+  estimates = belief.estimates()
+  target = @unreached_target() else @choose_target(estimates, belief.draw(edit @rng))
+  level = @ladder.step_toward(@level else target, target)
   offer = @book.add(level, @ladder.prices[level], now + @lifetime)
   @level = level
+  @target = target
   @use_opportunity()
   Quote { offer, forecast: @forecast_from(estimates) }
 }
@@ -153,10 +158,22 @@ fn Learner.use_opportunity(edit self) {
   if @opportunities > 0 { @opportunities -= 1 }
 }
 
-fn Learner.choose_level(edit self, estimates: [Estimate]) -> Size {
-  plan = @plan_for(estimates.map(estimate => estimate.chance))
-  target = if @rng.chance(plan.cheaper_share) { plan.cheaper } else { plan.dearer }
-  @ladder.step_toward(@level else target, target)
+// A target is kept until it's reached. If each offer chose anew, the usual choice would keep
+// pulling the price back, and a promising level that's several steps away would never be tried.
+fn Learner.unreached_target(self) -> Size? {
+  if @level == @target { none } else { @target }
+}
+
+// Plans for a curve that was drawn from the belief (Thompson sampling), so a level is tried for as
+// long as it might be the best. What's learned late has little time to pay off, so the drawn curve
+// gives way to the estimated one as the opportunities run down.
+fn Learner.choose_target(edit self, estimates: [Estimate], drawn: [Chance]) -> Size {
+  share_ahead = F64(@opportunities) / (F64(@opportunities) + F64(@book.last_id) + 1.0)
+  plan = @plan_for(List.filled_by(drawn.size, level => {
+    share_ahead * drawn[level] + (1.0 - share_ahead) * estimates[level].chance
+  }))
+
+  if @rng.chance(plan.cheaper_share) { plan.cheaper } else { plan.dearer }
 }
 
 fn Learner.plan_for(self, chances: [Chance]) -> Plan {
