@@ -2,10 +2,20 @@
 import sorted { SortedMap }
 
 // An offer of one unit. It can be accepted before `expires`, but not at that moment.
-pub data Offer { id: Int, level: Size, price: Int, expires: Moment }
+pub data Offer { id: Int, level: Size, price: Int, made: Moment, expires: Moment }
 
 // What became of the offers at one level. One that expired counts as declined.
-pub data Tally { open: Size = 0, accepted: Size = 0, declined: Size = 0 }
+type Tally {
+  accepted: Size = 0,
+  declined: Size = 0,
+  open: Size = 0,
+
+  // The sum of the times when the open offers were made, in microseconds.
+  made_total: i128 = 0,
+}
+
+// What the offers at one level have shown. An open offer is partly a no and partly undecided.
+pub data Evidence { yeses: F64 = 0.0, noes: F64 = 0.0, undecided: F64 = 0.0 }
 
 // The offer has expired or been answered, or it was never made.
 pub data NotOpen { id: Int }
@@ -15,11 +25,12 @@ pub NotOpen is Shown {
 }
 
 pub type Book {
+  pub readonly lifetime: Duration,
   pub readonly stock: Size,
   pub readonly accepted: Size = 0,
   pub readonly open: Map<Int, Offer> = Map(),
-  pub readonly tallies: List<Tally>,
   pub readonly last_id: Int = 0,
+  tallies: List<Tally>,
 
   // The open offers by (expiry, id), so that finding the expired ones doesn't visit the rest.
   deadlines: SortedMap<(Moment, Int), ()> = SortedMap.new(),
@@ -33,20 +44,25 @@ pub type Book {
   claim every entry in @deadlines.entries() {
     @open.get(entry.key.1) is some(offer) and offer.expires == entry.key.0
   }
-  claim every method { @tallies.size == old @tallies.size }
+  claim every method {
+    @tallies.size == old @tallies.size and @lifetime == old @lifetime
+  }
 
-pub fn Book.new(stock: Size, levels: Size) -> Book {
-  Book { stock, tallies: List.filled(levels, Tally {}) }
+pub fn Book.new(stock: Size, levels: Size, lifetime: Duration) -> Book {
+  Book { lifetime, stock, tallies: List.filled(levels, Tally {}) }
 }
+
+pub fn Book.levels(self) -> Size { @tallies.size }
 
 // The units that are neither sold nor held for an open offer.
 pub fn Book.free(self) -> Int { @stock - @accepted - @open.size }
 
 // Holds a unit for a new offer.
-pub fn Book.add(edit self, level: Size, price: Int, expires: Moment) -> Offer {
-  require @free() > 0, level < @tallies.size
+pub fn Book.add(edit self, level: Size, price: Int, now: Moment) -> Offer {
+  require @free() > 0, level < @levels()
 
-  claim result == Offer { id: old @last_id + 1, level, price, expires } and @last_id == result.id
+  claim result == Offer { id: @last_id, level, price, made: now, expires: now + @lifetime }
+  claim @last_id == old @last_id + 1
   claim @open.get(result.id) == result
   claim every other: Int {
     other == result.id or @open.get(other) == (old @open).get(other)
@@ -55,10 +71,11 @@ pub fn Book.add(edit self, level: Size, price: Int, expires: Moment) -> Offer {
   claim @accepted == old @accepted and @stock == old @stock
 
   @last_id += 1
-  offer = Offer { id: @last_id, level, price, expires }
+  offer = Offer { id: @last_id, level, price, made: now, expires: now + @lifetime }
   @open[offer.id] = offer
-  _ = @deadlines.put((expires, offer.id), ())
+  _ = @deadlines.put((offer.expires, offer.id), ())
   @tallies[level].open += 1
+  @tallies[level].made_total += now.micros()
   offer
 }
 
@@ -93,6 +110,25 @@ pub fn Book.expire(edit self, now: Moment) {
   }
 }
 
+// Returns each level's evidence. A yes often comes at once and a no only by expiry, so the answers
+// alone would make every price look too good. An open offer therefore counts as a no by the share
+// of its lifetime that has passed.
+pub fn Book.evidence(self, now: Moment) -> List<Evidence> {
+  claim result.size == @levels()
+
+  @tallies.map(tally => {
+    waited = i128(tally.open) * now.micros() - tally.made_total
+
+    // If the clock has jumped back, the offers seem to have waited for less than no time.
+    silent = (F64(waited) / F64(@lifetime.micros())).clamp(0.0, F64(tally.open))
+    Evidence {
+      yeses: F64(tally.accepted),
+      noes: F64(tally.declined) + silent,
+      undecided: F64(tally.open) - silent,
+    }
+  })
+}
+
 fn Offer.has_expired(self, now: Moment) -> Bool { now >= @expires }
 
 fn Book.close(edit self, offer: Offer, is_accepted: Bool) {
@@ -103,6 +139,7 @@ fn Book.close(edit self, offer: Offer, is_accepted: Bool) {
 
   edit tally = @tallies[offer.level]
   tally.open -= 1
+  tally.made_total -= offer.made.micros()
   if is_accepted {
     tally.accepted += 1
     @accepted += 1

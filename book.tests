@@ -1,9 +1,9 @@
 fn at(seconds: Int) -> Moment { Moment.from_seconds(seconds) }
 
 test "an accepted offer keeps its unit, and a declined one frees it" {
-  var book = Book(2, 3)
-  first = book.add(0, 10, at(60))
-  second = book.add(2, 30, at(60))
+  var book = Book(2, 3, 60s)
+  first = book.add(0, 10, at(0))
+  second = book.add(2, 30, at(0))
   expect book.free() == 0
 
   expect book.answer(first.id, true, at(1)).price == 10
@@ -13,25 +13,37 @@ test "an accepted offer keeps its unit, and a declined one frees it" {
 }
 
 test "an offer is answered only once" {
-  var book = Book(2, 1)
-  offer = book.add(0, 10, at(60))
+  var book = Book(2, 1, 60s)
+  offer = book.add(0, 10, at(0))
   _ = book.answer(offer.id, each(true, false), at(1))
   expect book.answer(offer.id, each(true, false), at(2)) fails NotOpen { id: offer.id }
 }
 
 test "an offer can be accepted up to its expiry, but not at it" {
-  var book = Book(1, 1)
-  offer = book.add(0, 10, at(60))
+  var book = Book(1, 1, 60s)
+  offer = book.add(0, 10, at(0))
   expect book.answer(offer.id, true, at(60)) fails NotOpen { id: offer.id }
   expect book.answer(offer.id, true, at(60) - 1us) == offer
 }
 
 test "an offer with a distant expiry doesn't keep later offers from expiring" {
-  var book = Book(3, 1)
+  var book = Book(3, 1, 60s)
   distant = book.add(0, 10, at(9_000_000_000))
-  _ = book.add(0, 10, at(60))
-  _ = book.add(0, 10, at(60))
+  _ = book.add(0, 10, at(0))
+  _ = book.add(0, 10, at(0))
   book.expire(at(60))
   expect book.open.values() == [distant]
-  expect book.tallies == [Tally { open: 1, declined: 2 }]
+  expect book.evidence(at(60)) == [Evidence { noes: 2.0, undecided: 1.0 }]
+}
+
+test "an open offer turns into a no as its time passes, until it's answered" {
+  var book = Book(2, 1, 60s)
+  first = book.add(0, 10, at(100))
+  expect book.evidence(at(100)) == [Evidence { undecided: 1.0 }]
+
+  _ = book.add(0, 10, at(130))
+  expect book.evidence(at(145)) == [Evidence { noes: 1.0, undecided: 1.0 }]
+
+  _ = book.answer(first.id, true, at(145))
+  expect book.evidence(at(145)) == [Evidence { yeses: 1.0, noes: 0.25, undecided: 0.75 }]
 }

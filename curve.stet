@@ -6,7 +6,7 @@
 // cheaper levels, and a no against the dearer ones.
 import math { pi }
 import random { Rng }
-import ./book { Tally }
+import ./book { Evidence }
 
 const cell_count = 256
 
@@ -46,20 +46,20 @@ data Move { stay: F64, land: F64 }
 
 pub type Belief { moves: List<[Move; cell_count]> }
 
-// Takes a tally for each level, from the cheapest up.
-pub fn Belief.new(tallies: [Tally]) -> Belief {
-  claim result.levels() == tallies.size
+// Takes the evidence for each level, from the cheapest up.
+pub fn Belief.new(evidence: [Evidence]) -> Belief {
+  claim result.levels() == evidence.size
 
-  var moves = List.filled(tallies.size, [Move { stay: 0.0, land: 1.0 }; cell_count])
-  log_drop = (usual_drops * usual_drops / F64(tallies.size)).ln()
+  var moves = List.filled(evidence.size, [Move { stay: 0.0, land: 1.0 }; cell_count])
+  log_drop = (usual_drops * usual_drops / F64(evidence.size)).ln()
 
   // How well the answers at the dearer levels fit, if this level is in each cell. These weights are
   // logarithms, since answers that disagree can make all of them too small for a float.
   var onward = [0.0; cell_count]
-  for level, tally in reverse tallies {
+  for level, seen in reverse evidence {
     var landing = -F64.infinity()
     for index, cell in cells {
-      here = onward[index] + F64(tally.accepted) * cell.log_yes + F64(tally.declined) * cell.log_no
+      here = onward[index] + seen.yeses * cell.log_yes + seen.noes * cell.log_no
       (at_or_below, land) = add_logs(here + cell.log_prior, landing)
       (either_way, stay) = add_logs(here, at_or_below + log_drop)
       moves[level][index] = Move { stay, land }

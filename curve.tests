@@ -2,7 +2,7 @@ import random
 
 // Each pair is a level's count of yeses and of noes.
 fn believe(answers: [(Size, Size)]) -> Belief {
-  Belief(answers.map(((accepted, declined)) => Tally { accepted, declined }))
+  Belief(answers.map(((yeses, noes)) => Evidence { yeses: F64(yeses), noes: F64(noes) }))
 }
 
 fn fit(answers: [(Size, Size)]) -> List<Estimate> { believe(answers).estimates() }

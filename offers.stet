@@ -73,7 +73,6 @@ pub data Quote { offer: Offer, forecast: Forecast }
 pub type Learner {
   ladder: Ladder,
   book: Book,
-  lifetime: Duration,
   leftover_value: Int,
   rng: random.Rng,
 
@@ -83,7 +82,7 @@ pub type Learner {
 
   pub readonly opportunities: Size,
 }
-  claim @book.tallies.size == @ladder.prices.size
+  claim @book.levels() == @ladder.prices.size
   claim if @level is some(level) { level < @ladder.prices.size }
   claim if @target is some(target) { target < @ladder.prices.size }
 
@@ -100,9 +99,8 @@ pub fn Learner.new(terms: Terms, seed: Int = 0) -> Learner fails BadTerms {
 
   ladder = Ladder(terms.prices, terms.max_step)
   Learner {
-    book: Book(terms.stock, ladder.prices.size),
+    book: Book(terms.stock, ladder.prices.size, terms.lifetime),
     ladder,
-    lifetime: terms.lifetime,
     leftover_value: terms.leftover_value,
     rng: random.new(seed),
     opportunities: terms.opportunities,
@@ -118,15 +116,15 @@ pub fn Learner.offer(edit self, now: Moment) -> Quote? {
     return none
   }
 
-  belief = Belief(@book.tallies)
+  belief = Belief(@book.evidence(now))
   estimates = belief.estimates()
-  target = @unreached_target() else @choose_target(estimates, belief.draw(edit @rng))
+  target = @unreached_target() else @choose_target(estimates, belief.draw(edit @rng), now)
   level = @ladder.step_toward(@level else target, target)
-  offer = @book.add(level, @ladder.prices[level], now + @lifetime)
+  offer = @book.add(level, @ladder.prices[level], now)
   @level = level
   @target = target
   @use_opportunity()
-  Quote { offer, forecast: @forecast_from(estimates) }
+  Quote { offer, forecast: @forecast_from(estimates, now) }
 }
 
 // Records a yes, and returns the price that was offered.
@@ -142,7 +140,7 @@ pub fn Learner.decline(edit self, id: Int, now: Moment) fails NotOpen {
 // Closes the offers that have expired, and returns the forecast without using an opportunity.
 pub fn Learner.forecast(edit self, now: Moment) -> Forecast {
   @book.expire(now)
-  @forecast_from(Belief(@book.tallies).estimates())
+  @forecast_from(Belief(@book.evidence(now)).estimates(), now)
 }
 
 pub fn Learner.stock(self) -> Size { @book.stock }
@@ -167,31 +165,37 @@ fn Learner.unreached_target(self) -> Size? {
 // Plans for a curve that was drawn from the belief (Thompson sampling), so a level is tried for as
 // long as it might be the best. What's learned late has little time to pay off, so the drawn curve
 // gives way to the estimated one as the opportunities run down.
-fn Learner.choose_target(edit self, estimates: [Estimate], drawn: [Chance]) -> Size {
+fn Learner.choose_target(edit self, estimates: [Estimate], drawn: [Chance], now: Moment) -> Size {
   share_ahead = F64(@opportunities) / (F64(@opportunities) + F64(@book.last_id) + 1.0)
-  plan = @plan_for(List.filled_by(drawn.size, level => {
+  chances: List<Chance> = List.filled_by(drawn.size, level => {
     share_ahead * drawn[level] + (1.0 - share_ahead) * estimates[level].chance
-  }))
+  })
 
+  plan = @plan_for(chances, @outlook(now))
   if @rng.chance(plan.cheaper_share) { plan.cheaper } else { plan.dearer }
 }
 
-fn Learner.plan_for(self, chances: [Chance]) -> Plan {
+fn Learner.plan_for(self, chances: [Chance], outlook: Outlook) -> Plan {
   margins = @ladder.prices.map(price => F64(i128(price) - @leftover_value))
-  pacing.best_plan(margins, chances, @outlook().pace(chances))
+  pacing.best_plan(margins, chances, outlook.pace(chances))
 }
 
-fn Learner.outlook(self) -> Outlook {
-  Outlook { unsold: @stock() - @accepted(), opportunities: @opportunities, tallies: @book.tallies }
+fn Learner.outlook(self, now: Moment) -> Outlook {
+  Outlook {
+    unsold: @stock() - @accepted(),
+    opportunities: @opportunities,
+    evidence: @book.evidence(now),
+  }
 }
 
-fn Learner.forecast_from(self, estimates: [Estimate]) -> Forecast {
+fn Learner.forecast_from(self, estimates: [Estimate], now: Moment) -> Forecast {
   chances = estimates.map(estimate => estimate.chance)
-  plan = @plan_for(chances)
+  outlook = @outlook(now)
+  plan = @plan_for(chances, outlook)
   points = List.filled_by(estimates.size, level => {
     Estimate { chance, low, high } = estimates[level]
     Point { price: @ladder.prices[level], chance, low, high }
   })
 
-  Forecast { curve: points, plan, expected_leftover: @outlook().expected_leftover(chances, plan) }
+  Forecast { curve: points, plan, expected_leftover: outlook.expected_leftover(chances, plan) }
 }

@@ -1,6 +1,6 @@
 // Decides what to offer for a given acceptance curve, so that the stock lasts and earns the most.
 import math { tau }
-import ./book { Tally }
+import ./book { Evidence }
 import ./curve { Chance }
 
 // Offer the level `cheaper` with the chance `cheaper_share`, and otherwise `dearer`. They're either
@@ -16,13 +16,13 @@ fn Plan.average(self, value: fn(Size) -> F64) -> F64 {
 }
 
 // What's left to sell, and to whom. The unsold units include those that open offers hold.
-pub data Outlook { unsold: Size, opportunities: Size, tallies: [Tally] }
+pub data Outlook { unsold: Size, opportunities: Size, evidence: List<Evidence> }
 
 // Returns the sales for each opportunity that would just use up the stock. An open offer counts for
 // the part of a unit that it's likely to take.
 pub fn Outlook.pace(self, chances: [Chance]) -> F64 {
   var spare = F64(@unsold)
-  for level, tally in @tallies { spare -= F64(tally.open) * chances[level] }
+  for level, seen in @evidence { spare -= seen.undecided * chances[level] }
 
   // Any opportunity that comes after the expected ones is treated as the last.
   spare / F64(max(@opportunities, 1))
@@ -62,8 +62,8 @@ pub fn Outlook.expected_leftover(self, chances: [Chance], plan: Plan) -> F64 {
   rate = plan.average(level => chances[level])
   var sales = F64(@opportunities) * rate
   var variance = sales * (1.0 - rate)
-  for level, tally in @tallies {
-    held_sales = F64(tally.open) * chances[level]
+  for level, seen in @evidence {
+    held_sales = seen.undecided * chances[level]
     sales += held_sales
     variance += held_sales * (1.0 - chances[level])
   }

@@ -23,9 +23,9 @@ test "a level that loses on each sale isn't mixed in" {
 }
 
 test "open offers slow the pace by what they're likely to take" {
-  tallies = [Tally {}, Tally { open: 8 }, Tally { open: 4 }, Tally {}]
-  expect Outlook { unsold: 16, opportunities: 40, tallies }.pace(chances) == 0.25
-  expect Outlook { unsold: 16, opportunities: 0, tallies }.pace(chances) == 10.0
+  evidence = [0.0, 8.0, 4.0, 0.0].map(undecided => Evidence { undecided })
+  expect Outlook { unsold: 16, opportunities: 40, evidence }.pace(chances) == 0.25
+  expect Outlook { unsold: 16, opportunities: 0, evidence }.pace(chances) == 10.0
 }
 
 test "no other mix of neighbors keeps the pace and earns more" (levels: List<(i8, u8)>, speed: u8) {
@@ -81,7 +81,8 @@ test "the expected leftover is within a seventh of a unit of the exact one" {
     for opportunities in [0, 1, 2, 3, 10, 40, 200] {
       for chance in [0.0, 0.01, 0.1, 0.3, 0.5, 0.9, 1.0] {
         for open in [0, unsold / 2, unsold] {
-          outlook = Outlook { unsold, opportunities, tallies: [Tally { open }, Tally {}] }
+          evidence = [Evidence { undecided: F64(open) }, Evidence {}]
+          outlook = Outlook { unsold, opportunities, evidence }
           plan = Plan { cheaper: 0, dearer: 1, cheaper_share: 0.75 }
           offers = List.filled(open, chance) + List.filled(opportunities, chance * 0.875)
           leftover = outlook.expected_leftover([chance, chance / 2.0], plan)

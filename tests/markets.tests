@@ -110,3 +110,17 @@ test "the same seed gives the same offers, and another gives others" {
   expect gentle.run(20, 60, 1).offered == gentle.run(20, 60, 1).offered
   expect gentle.run(20, 60, 1).offered != gentle.run(20, 60, 2).offered
 }
+
+test "quick yeses and silent noes don't make a price look sure to sell" {
+  // Half of the buyers accept at once, and the rest never answer.
+  var learner = Learner(Terms { prices: [10], stock: 1000, opportunities: 1000, lifetime: 100s })
+  for second in 0..200 {
+    now = Moment.from_seconds(second)
+    quote = learner.offer(now) else panic("there's stock for everyone")
+    if second % 2 == 0 { _ = learner.accept(quote.offer.id, now) }
+
+    // The answers alone would say 1 at 100 seconds, and 2/3 at 200.
+    if second >= 100 { expect 0.5 <= quote.forecast.curve[0].chance <= 0.68 }
+    if second == 199 { expect quote.forecast.curve[0].chance <= 0.58 }
+  }
+}
