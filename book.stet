@@ -24,6 +24,15 @@ pub NotOpen is Shown {
   fn text(self) -> Text { "offer {@id} isn't open" }
 }
 
+// The stock can't be lowered below the units that open and accepted offers have.
+pub data StockPromised { promised: Int }
+
+pub StockPromised is Shown {
+  fn text(self) -> Text {
+    "the stock can't be less than the {@promised} already sold or on offer"
+  }
+}
+
 pub type Book {
   pub readonly lifetime: Duration,
   pub readonly stock: Size,
@@ -56,6 +65,15 @@ pub fn Book.levels(self) -> Size { @tallies.size }
 
 // The units that are neither sold nor held for an open offer.
 pub fn Book.free(self) -> Int { @stock - @accepted - @open.size }
+
+pub fn Book.set_stock(edit self, stock: Size) fails StockPromised {
+  claim fails == (stock < @open.size + @accepted)
+  claim @stock == if succeeds { stock } else { old @stock }
+
+  promised = @open.size + @accepted
+  if stock < promised { fail StockPromised { promised } }
+  @stock = stock
+}
 
 // Holds a unit for a new offer.
 pub fn Book.add(edit self, level: Size, price: Int, now: Moment) -> Offer {

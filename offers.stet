@@ -18,6 +18,7 @@ pub type Chance = curve.Chance
 
 pub type Offer = book.Offer
 pub type NotOpen = book.NotOpen
+pub type StockPromised = book.StockPromised
 pub type Plan = pacing.Plan
 
 pub data Terms {
@@ -143,12 +144,22 @@ pub fn Learner.forecast(edit self, now: Moment) -> Forecast {
   @forecast_from(Belief(@book.evidence(now)).estimates(), now)
 }
 
+// Changes how many more times you expect to call `offer`.
+pub fn Learner.set_opportunities(edit self, opportunities: Size) { @opportunities = opportunities }
+
+// Changes the stock, which includes the units that have been sold. What's been learned is kept.
+pub fn Learner.set_stock(edit self, stock: Size, now: Moment) fails StockPromised {
+  @book.expire(now)
+  @book.set_stock(stock)
+}
+
 pub fn Learner.stock(self) -> Size { @book.stock }
 
 // The count of offers that have been accepted.
 pub fn Learner.accepted(self) -> Size { @book.accepted }
 
-// The count of open offers. One that has expired is counted until the next `offer` or `forecast`.
+// The count of open offers. One that has expired is counted until the next `offer`, `forecast` or
+// `set_stock`.
 pub fn Learner.open(self) -> Size { @book.open.size }
 
 // More opportunities may come than were expected.

@@ -87,3 +87,37 @@ test "the largest numbers and times work" {
   expect 0.0 <= quote.forecast.expected_leftover <= F64(learner.stock())
   expect learner.accept(quote.offer.id, start + 1_000_000h) == quote.offer.price
 }
+
+test "the stock can change, but not to less than has been promised" {
+  var learner = Learner(seats(5, 50))
+  _ = learner.accept(learner.must_offer(start).offer.id, start)
+  _ = learner.must_offer(start)
+  expect learner.set_stock(1, start) fails StockPromised { promised: 2 }
+  expect learner.stock() == 5
+
+  learner.set_stock(1, start + 10m)
+  expect learner.offer(start + 10m) is none
+  learner.set_stock(2, start + 10m)
+  expect learner.offer(start + 10m) is not none
+}
+
+test "the plan gets dearer as stock runs down, and cheaper as time does" {
+  var learner = Learner(seats(2000, 10_000))
+  for level, yeses in [90, 75, 60, 30, 10] {
+    for buyer in 0..100 {
+      offer = learner.book.add(level, learner.ladder.prices[level], start)
+      _ = learner.book.answer(offer.id, buyer < yeses, start)
+    }
+  }
+
+  learner.set_stock(learner.accepted() + 2000, start)
+  expect learner.forecast(start).plan is Plan { cheaper: 3, dearer: 4, .. }
+  learner.set_opportunities(4000)
+  expect learner.forecast(start).plan is Plan { cheaper: 2, dearer: 3, .. }
+  learner.set_opportunities(1000)
+  expect learner.forecast(start).plan is Plan { cheaper: 2, dearer: 2, .. }
+  expect learner.forecast(start).expected_leftover.is_near(1400.0, 20.0)
+
+  learner.set_stock(learner.accepted() + 50, start)
+  expect learner.forecast(start).plan is Plan { cheaper: 4, dearer: 4, .. }
+}
