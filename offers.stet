@@ -15,7 +15,6 @@ import ./ladder { Ladder }
 import ./pacing { Outlook }
 
 pub type Chance = curve.Chance
-
 pub type Offer = book.Offer
 pub type NotOpen = book.NotOpen
 pub type StockPromised = book.StockPromised
@@ -86,9 +85,38 @@ pub type Learner {
   claim @book.levels() == @ladder.prices.size
   claim if @level is some(level) { level < @ladder.prices.size }
   claim if @target is some(target) { target < @ladder.prices.size }
+  claim every pub method {
+    @ladder == old @ladder and @book.lifetime == old @book.lifetime
+  }
+  claim every pub method except [offer] { @level == old @level }
+  claim every pub method except [accept] { @accepted() == old @accepted() }
+  claim every pub method except [set_stock] { @stock() == old @stock() }
+
+  // No call alters an open offer, and no id is used again once its offer has closed.
+  claim every pub method {
+    @book.last_id >= old @book.last_id and every id, offer in @book.open {
+      id > old @book.last_id or (old @book.open).get(id) == offer
+    }
+  }
 
 // The same terms, seed and calls always give the same offers.
 pub fn Learner.new(terms: Terms, seed: Int = 0) -> Learner fails BadTerms {
+  claim succeeds
+    == (terms.lifetime > 0s
+      and terms.max_step >= 1
+      and terms.prices.any(price => price >= terms.leftover_value))
+
+  claim if succeeds {
+    result.ladder.prices.all(price => terms.prices.has(price))
+      and terms.prices.all(price => result.ladder.prices.has(price))
+      and result.ladder.max_step == terms.max_step
+      and result.book.lifetime == terms.lifetime
+      and result.stock() == terms.stock
+      and result.open() == 0
+      and result.accepted() == 0
+      and result.level is none
+  }
+
   if terms.prices.is_empty() { fail :no_prices }
   if terms.lifetime <= 0s { fail :no_lifetime }
 
@@ -111,6 +139,28 @@ pub fn Learner.new(terms: Terms, seed: Int = 0) -> Learner fails BadTerms {
 // Uses up one opportunity. Makes an offer and holds a unit for it, or returns none if every unit is
 // sold or held.
 pub fn Learner.offer(edit self, now: Moment) -> Quote? {
+  claim if result is some(Quote { offer, forecast }) {
+    offer.price == @ladder.prices[offer.level]
+      and @level == offer.level
+      and offer.id > old @book.last_id
+      and @book.open.get(offer.id) == offer
+      and offer.expires == now + @book.lifetime
+      and @describes_ladder(forecast.curve)
+  } else {
+    @level == old @level and @open() + @accepted() == @stock()
+  }
+
+  claim if result is some(quote) and old @level is some(previous) {
+    (quote.offer.level - previous).abs() <= @ladder.max_step
+  }
+
+  claim @keeps_live_offers(old self, now)
+
+  // Only an offer that's still running keeps a unit from the next buyer.
+  claim if result is none {
+    every _, offer in @book.open { now < offer.expires }
+  }
+
   @book.expire(now)
   if @book.free() == 0 {
     @use_opportunity()
@@ -130,25 +180,55 @@ pub fn Learner.offer(edit self, now: Moment) -> Quote? {
 
 // Records a yes, and returns the price that was offered.
 pub fn Learner.accept(edit self, id: Int, now: Moment) -> Int fails NotOpen {
+  claim succeeds == ((old @book.open).get(id) is some(offer) and now < offer.expires)
+  claim if succeeds {
+    result == (old @book.open)[id].price
+      and not @book.open.has(id)
+      and @accepted() == old @accepted() + 1
+  } else {
+    identical(self, old self)
+  }
+
+  claim every other: Int {
+    other == id or @book.open.get(other) == (old @book.open).get(other)
+  }
+
   @book.answer(id, true, now).price
 }
 
 // Records a no, which frees the offer's unit. An offer that's left to expire counts as a no too.
 pub fn Learner.decline(edit self, id: Int, now: Moment) fails NotOpen {
+  claim succeeds == ((old @book.open).get(id) is some(offer) and now < offer.expires)
+  claim if succeeds { not @book.open.has(id) } else { identical(self, old self) }
+  claim every other: Int {
+    other == id or @book.open.get(other) == (old @book.open).get(other)
+  }
+
   _ = @book.answer(id, false, now)
 }
 
 // Closes the offers that have expired, and returns the forecast without using an opportunity.
 pub fn Learner.forecast(edit self, now: Moment) -> Forecast {
+  claim @describes_ladder(result.curve)
+  claim @keeps_live_offers(old self, now)
+
   @book.expire(now)
   @forecast_from(Belief(@book.evidence(now)).estimates(), now)
 }
 
 // Changes how many more times you expect to call `offer`.
-pub fn Learner.set_opportunities(edit self, opportunities: Size) { @opportunities = opportunities }
+pub fn Learner.set_opportunities(edit self, opportunities: Size) {
+  claim identical(@book, old @book)
+
+  @opportunities = opportunities
+}
 
 // Changes the stock, which includes the units that have been sold. What's been learned is kept.
 pub fn Learner.set_stock(edit self, stock: Size, now: Moment) fails StockPromised {
+  claim fails == (stock < @open() + @accepted())
+  claim @stock() == if succeeds { stock } else { old @stock() }
+  claim @keeps_live_offers(old self, now)
+
   @book.expire(now)
   @book.set_stock(stock)
 }
@@ -209,4 +289,20 @@ fn Learner.forecast_from(self, estimates: [Estimate], now: Moment) -> Forecast {
   })
 
   Forecast { curve: points, plan, expected_leftover: outlook.expected_leftover(chances, plan) }
+}
+
+// The curve has a point for each price on the ladder, and acceptance never rises with price.
+spec fn Learner.describes_ladder(self, points: [Point]) -> Bool {
+  points.size == @ladder.prices.size
+    and (every level, point in points { point.price == @ladder.prices[level] })
+    and every a in points {
+      every b in points {
+        if a.price < b.price { a.chance >= b.chance }
+      }
+    }
+}
+
+// Each offer that was open before and hasn't expired is still open, and is just as it was.
+spec fn Learner.keeps_live_offers(self, before: Learner, now: Moment) -> Bool {
+  every id, offer in before.book.open { offer.expires <= now or @book.open.get(id) == offer }
 }
