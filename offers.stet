@@ -1,6 +1,7 @@
 // Learns what price or incentive to offer from yes-or-no answers, and paces a limited stock.
 //
-//     var seats = Learner(Terms { prices: [20, 30, 40], stock: 50, opportunities: 400, lifetime: 10m })
+//     terms = Terms { prices: [20, 30, 40], stock: 50, opportunities: 400, lifetime: 10m }
+//     var seats = Learner(terms)
 //     quote = seats.offer(now) else return  // There's none if no seat is free.
 //     price = seats.accept(quote.offer.id, now)
 //
@@ -53,7 +54,7 @@ pub BadTerms is Shown {
   }
 }
 
-// The chance that an offer at this price is accepted, and a range that's 90% likely to hold it.
+// The chance that an offer at this price is accepted, and a range that holds it with 90% belief.
 pub data Point { price: Int, chance: Chance, low: Chance, high: Chance }
 
 pub data Forecast {
@@ -99,7 +100,8 @@ pub type Learner {
     }
   }
 
-// The same terms, seed and calls always give the same offers.
+// Starts a learner that has had no answers. The same terms, seed and calls always give the same
+// offers.
 pub fn Learner.new(terms: Terms, seed: Int = 0) -> Learner fails BadTerms {
   claim succeeds
     == (terms.lifetime > 0s
@@ -136,8 +138,8 @@ pub fn Learner.new(terms: Terms, seed: Int = 0) -> Learner fails BadTerms {
   }
 }
 
-// Uses up one opportunity. Makes an offer and holds a unit for it, or returns none if every unit is
-// sold or held.
+// Makes an offer and holds a unit for it, or returns none if every unit is sold or held. Either
+// way, it uses up one opportunity.
 pub fn Learner.offer(edit self, now: Moment) -> Quote? {
   claim if result is some(Quote { offer, forecast }) {
     offer.price == @ladder.prices[offer.level]
@@ -218,7 +220,7 @@ pub fn Learner.forecast(edit self, now: Moment) -> Forecast {
 
 // Changes how many more times you expect to call `offer`.
 pub fn Learner.set_opportunities(edit self, opportunities: Size) {
-  claim identical(@book, old @book)
+  claim @opportunities == opportunities and identical(@book, old @book)
 
   @opportunities = opportunities
 }

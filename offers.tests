@@ -121,3 +121,9 @@ test "the plan gets dearer as stock runs down, and cheaper as time does" {
   learner.set_stock(learner.accepted() + 50, start)
   expect learner.forecast(start).plan is Plan { cheaper: 4, dearer: 4, .. }
 }
+
+test "failures say what went wrong" {
+  expect "{NotOpen { id: 7 }}" == "offer 7 isn't open"
+  expect "{StockPromised { promised: 3 }}".contains("less than the 3 already sold or on offer")
+  expect "{BadTerms.nothing_to_gain}".contains("leftover_value")
+}

@@ -29,11 +29,17 @@ pub fn Outlook.pace(self, chances: [Chance]) -> F64 {
 }
 
 // Returns the plan that earns the most without selling faster than `pace`, or the top level if even
-// that's too fast. A level's margin is what a sale there gains over keeping the unit.
+// that's too fast. The chances mustn't rise with the level. A level's margin is what a sale there
+// gains over keeping the unit.
 pub fn best_plan(margins: [F64], chances: [Chance], pace: F64) -> Plan {
   require margins.size == chances.size, chances.size >= 1
 
   claim result.dearer < chances.size
+  claim if (every high in 0..chances.size {
+    every low in 0..high { chances[high] <= chances[low] }
+  }) {
+    chances[result.dearer] <= pace or result == Plan.only(chances.size - 1)
+  }
 
   first_slow = chances.find_where(chance => chance <= pace) else return Plan.only(chances.size - 1)
   var best = Plan.only(first_slow)
