@@ -15,3 +15,16 @@
 5. Every offer is within the allowed step of the one before it.
 6. Estimated acceptance never rises with price.
 7. While a unit is free, I get an offer to make.
+
+## Other rules
+- Prices may be given in any order, and a repeated one counts once.
+- Terms are refused if they have no prices, no positive lifetime or a step of 0, or if every price is below `leftover_value`.
+- The first offer may be at any level. After that the step is from the latest offer, whatever became of it.
+- An offer can't be accepted at the very moment when it expires, and can't be withdrawn before then.
+- Once `offer`, `forecast` or `set_stock` has seen that an offer has expired, it stays closed even if the clock goes back.
+- An open offer counts as a no by the share of its lifetime that has passed, until it's answered.
+- A call of `offer` that returns none still uses up an opportunity.
+- When the expected opportunities have run out, offers go on. Each is treated as the last, so there's no more exploring.
+- Once the price has set out for a level that's several steps away, it goes all the way, even if the plan changes meanwhile.
+- A level whose price is below `leftover_value` is never aimed for, but may be offered on the way to another.
+- Chances are fitted on a grid, so an estimate is never above 0.995, and can be off by up to 0.006 however many answers there are.
