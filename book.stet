@@ -114,12 +114,12 @@ pub fn Book.answer(edit self, id: Int, is_accepted: Bool, now: Moment) -> Offer 
 
 // Closes the offers whose time is up, which frees their units.
 pub fn Book.expire(edit self, now: Moment) {
+  claim terminates
   claim only_expired(old @open, @open, now)
   claim every _, offer in @open { now < offer.expires }
   claim @accepted == old @accepted and @stock == old @stock and @last_id == old @last_id
 
   while @deadlines.first() is some(soonest) {
-    invariant only_expired(old @open, @open, now)
     decreases @open.size
 
     offer = @open.get(soonest.key.1) else panic("only an open offer has a deadline")
@@ -167,7 +167,7 @@ fn Book.close(edit self, offer: Offer, is_accepted: Bool) {
 }
 
 // No offer has been added or altered, and any that's gone had run out of time.
-pub spec fn only_expired(before: Map<Int, Offer>, after: Map<Int, Offer>, now: Moment) -> Bool {
+spec fn only_expired(before: Map<Int, Offer>, after: Map<Int, Offer>, now: Moment) -> Bool {
   every id: Int {
     after.get(id) == before.get(id)
       or (not after.has(id) and before.get(id) is some(offer) and offer.expires <= now)
