@@ -87,9 +87,19 @@ pub type Learner {
   claim if @level is some(level) { level < @ladder.prices.size }
   claim if @target is some(target) { target < @ladder.prices.size }
   claim every pub method {
-    @ladder == old @ladder and @book.lifetime == old @book.lifetime
+    @ladder == old @ladder
+      and @book.lifetime == old @book.lifetime
+      and @leftover_value == old @leftover_value
   }
-  claim every pub method except [offer] { @level == old @level }
+
+  // Only `offer` makes an offer, moves the price or draws a random number.
+  claim every pub method except [offer] {
+    @book.last_id == old @book.last_id
+      and @level == old @level
+      and @target == old @target
+      and identical(@rng, old @rng)
+  }
+  claim every pub method except [offer, set_opportunities] { @opportunities == old @opportunities }
   claim every pub method except [accept] { @accepted() == old @accepted() }
   claim every pub method except [set_stock] { @stock() == old @stock() }
 
@@ -113,6 +123,8 @@ pub fn Learner.new(terms: Terms, seed: Int = 0) -> Learner fails BadTerms {
       and terms.prices.all(price => result.ladder.prices.has(price))
       and result.ladder.max_step == terms.max_step
       and result.book.lifetime == terms.lifetime
+      and result.leftover_value == terms.leftover_value
+      and result.opportunities == terms.opportunities
       and result.stock() == terms.stock
       and result.open() == 0
       and result.accepted() == 0
@@ -144,19 +156,24 @@ pub fn Learner.offer(edit self, now: Moment) -> Quote? {
   claim if result is some(Quote { offer, forecast }) {
     offer.price == @ladder.prices[offer.level]
       and @level == offer.level
-      and offer.id > old @book.last_id
+      and offer.id == old @book.last_id + 1
+      and offer.id == @book.last_id
       and @book.open.get(offer.id) == offer
+      and offer.made == now
       and offer.expires == now + @book.lifetime
       and @describes_ladder(forecast.curve)
   } else {
-    @level == old @level and @open() + @accepted() == @stock()
+    @level == old @level
+      and @book.last_id == old @book.last_id
+      and @open() + @accepted() == @stock()
   }
 
   claim if result is some(quote) and old @level is some(previous) {
     (quote.offer.level - previous).abs() <= @ladder.max_step
   }
 
-  claim @keeps_live_offers(old self, now)
+  claim @opportunities == max(old @opportunities - 1, 0)
+  claim @closes_just_the_expired(old self, now)
 
   // Only an offer that's still running keeps a unit from the next buyer.
   claim if result is none {
@@ -212,7 +229,7 @@ pub fn Learner.decline(edit self, id: Int, now: Moment) fails NotOpen {
 // Closes the offers that have expired, and returns the forecast without using an opportunity.
 pub fn Learner.forecast(edit self, now: Moment) -> Forecast {
   claim @describes_ladder(result.curve)
-  claim @keeps_live_offers(old self, now)
+  claim @closes_just_the_expired(old self, now)
 
   @book.expire(now)
   @forecast_from(Belief(@book.evidence(now)).estimates(), now)
@@ -229,7 +246,7 @@ pub fn Learner.set_opportunities(edit self, opportunities: Size) {
 pub fn Learner.set_stock(edit self, stock: Size, now: Moment) fails StockPromised {
   claim fails == (stock < @open() + @accepted())
   claim @stock() == if succeeds { stock } else { old @stock() }
-  claim @keeps_live_offers(old self, now)
+  claim @closes_just_the_expired(old self, now)
 
   @book.expire(now)
   @book.set_stock(stock)
@@ -304,7 +321,10 @@ spec fn Learner.describes_ladder(self, points: [Point]) -> Bool {
     }
 }
 
-// Each offer that was open before and hasn't expired is still open, and is just as it was.
-spec fn Learner.keeps_live_offers(self, before: Learner, now: Moment) -> Bool {
-  every id, offer in before.book.open { offer.expires <= now or @book.open.get(id) == offer }
+// Of the offers that were open before, those that have expired are closed, and the rest are just as
+// they were.
+spec fn Learner.closes_just_the_expired(self, before: Learner, now: Moment) -> Bool {
+  every id, offer in before.book.open {
+    if now < offer.expires { @book.open.get(id) == offer } else { not @book.open.has(id) }
+  }
 }

@@ -127,3 +127,26 @@ test "failures say what went wrong" {
   expect "{StockPromised { promised: 3 }}".contains("less than the 3 already sold or on offer")
   expect "{BadTerms.nothing_to_gain}".contains("leftover_value")
 }
+
+test "looking at the forecast changes none of the offers that follow" {
+  var watched = Learner(seats(30, 60), each(0..3)), unwatched = copy watched
+  for minute in 0..40 {
+    now = start + minute * 1m
+    _ = watched.forecast(now)
+    expect watched.must_offer(now) == unwatched.must_offer(now)
+  }
+
+  expect watched.open() == 10 and watched.opportunities == 20
+}
+
+test "an offer that was seen to have expired stays closed when the clock goes back" {
+  var learner = Learner(seats(5, 50))
+  offer = learner.must_offer(start).offer
+  match each(0..3) {
+    0 => _ = learner.offer(offer.expires)
+    1 => _ = learner.forecast(offer.expires)
+    else => learner.set_stock(5, offer.expires)
+  }
+
+  expect learner.accept(offer.id, start) fails NotOpen { id: offer.id }
+}

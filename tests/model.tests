@@ -13,6 +13,7 @@ type Call =
   | offer
   | accept(Few)
   | decline(Few)
+  | forecast
   | wait(Jump)
   | set_stock(Few)
   | set_opportunities(Few)
@@ -93,11 +94,16 @@ test "any calls keep the rules" (
           entry.state = :closed
         }
       }
+      :forecast => {
+        expire(edit entries, now)
+        _ = learner.forecast(now)
+      }
       :wait(seconds) => now += seconds * 1s
       :set_stock(wanted) => {
         expire(edit entries, now)
         if wanted < promised(entries) {
-          expect learner.set_stock(wanted, now) fails StockPromised { .. }
+          count = promised(entries)
+          expect learner.set_stock(wanted, now) fails StockPromised { promised: count }
         } else {
           learner.set_stock(wanted, now)
           stock = wanted
