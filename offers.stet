@@ -86,6 +86,7 @@ pub type Learner {
   claim @book.levels() == @ladder.prices.size
   claim if @level is some(level) { level < @ladder.prices.size }
   claim if @target is some(target) { target < @ladder.prices.size }
+  claim (@level is none) == (@target is none)
   claim every pub method {
     @ladder == old @ladder
       and @book.lifetime == old @book.lifetime
@@ -171,6 +172,10 @@ pub fn Learner.offer(edit self, now: Moment) -> Quote? {
   claim if result is some(quote) and old @level is some(previous) {
     (quote.offer.level - previous).abs() <= @ladder.max_step
   }
+
+  // The price heads for its target by whole steps, and keeps that target until it gets there.
+  claim if result is some(quote) { @steps_to_target(old @level, quote.offer.level) }
+  claim if result is none or old @level != old @target { @target == old @target }
 
   claim @opportunities == max(old @opportunities - 1, 0)
   claim @closes_just_the_expired(old self, now)
@@ -319,6 +324,18 @@ spec fn Learner.describes_ladder(self, points: [Point]) -> Bool {
         if a.price < b.price { a.chance >= b.chance }
       }
     }
+}
+
+// The level is the target if that's in reach, as any is for the first offer. Otherwise it's a whole
+// step nearer.
+spec fn Learner.steps_to_target(self, previous: Size?, level: Size) -> Bool {
+  target = @target else return false
+  from = previous else return level == target
+  if (target - from).abs() <= @ladder.max_step {
+    level == target
+  } else {
+    level == from + (target - from).sign() * @ladder.max_step
+  }
 }
 
 // Of the offers that were open before, those that have expired are closed, and the rest are just as

@@ -6,6 +6,25 @@ fn seats(stock: Size, opportunities: Size) -> Terms {
 
 fn Learner.must_offer(edit self, now: Moment) -> Quote { @offer(now) else panic("a unit is free") }
 
+// Records the answers of this many buyers at each level, without moving the price. The units that
+// they take are added to the stock.
+fn Learner.teach(edit self, yeses: [Size], buyers: Size) {
+  @set_stock(@stock() + yeses.sum(), start)
+  for level, count in yeses {
+    for buyer in 0..buyers {
+      offer = @book.add(level, @ladder.prices[level], start)
+      _ = @book.answer(offer.id, buyer < count, start)
+    }
+  }
+}
+
+// Makes this many offers that nobody answers yet, and returns their levels.
+fn Learner.next_levels(edit self, count: Size) -> List<Size> {
+  var levels = List<Size>()
+  for _ in 0..count { levels.push(@must_offer(start).offer.level) }
+  levels
+}
+
 test "terms that can't work are refused" {
   terms = seats(5, 50)
   expect Learner(Terms { ..terms, prices: [] }) fails :no_prices
@@ -103,12 +122,7 @@ test "the stock can change, but not to less than has been promised" {
 
 test "the plan gets dearer as stock runs down, and cheaper as time does" {
   var learner = Learner(seats(2000, 10_000))
-  for level, yeses in [90, 75, 60, 30, 10] {
-    for buyer in 0..100 {
-      offer = learner.book.add(level, learner.ladder.prices[level], start)
-      _ = learner.book.answer(offer.id, buyer < yeses, start)
-    }
-  }
+  learner.teach([90, 75, 60, 30, 10], 100)
 
   learner.set_stock(learner.accepted() + 2000, start)
   expect learner.forecast(start).plan is Plan { cheaper: 3, dearer: 4, .. }
@@ -149,4 +163,43 @@ test "an offer that was seen to have expired stays closed when the clock goes ba
   }
 
   expect learner.accept(offer.id, start) fails NotOpen { id: offer.id }
+}
+
+// On these eight prices, 10 earns the most while the stock is plentiful, and 17 sells the slowest.
+fn taught_on_long_ladder(max_step: Size) -> Learner {
+  var learner =
+    Learner(Terms { ..seats(100, 20), prices: List.filled_by(8, n => 10 + n), max_step })
+  learner.teach([900, 600, 500, 400, 300, 200, 100, 50], 1000)
+  learner
+}
+
+test "the price moves by the whole step that's allowed, up and down" {
+  (max_step, up, down) = each(
+    (1, [1, 2, 3, 4, 5, 6, 7], [6, 5, 4, 3, 2, 1, 0]),
+    (2, [2, 4, 6, 7, 7, 7, 7], [5, 3, 1, 0, 0, 0, 0]),
+    (3, [3, 6, 7, 7, 7, 7, 7], [4, 1, 0, 0, 0, 0, 0]),
+    (100, [7, 7, 7, 7, 7, 7, 7], [0, 0, 0, 0, 0, 0, 0]),
+  )
+
+  var learner = taught_on_long_ladder(max_step)
+  expect learner.next_levels(1) == [0]
+  learner.set_opportunities(1_000_000)
+  expect learner.next_levels(7) == up
+  learner.set_opportunities(20)
+  expect learner.next_levels(7) == down
+}
+
+test "the first offer goes straight to the level that's planned" {
+  var learner = taught_on_long_ladder(1)
+  learner.set_opportunities(1_000_000)
+  expect learner.next_levels(1) == [7]
+}
+
+test "a price that has set out for a level goes all the way, though the plan changes" {
+  var learner = taught_on_long_ladder(2)
+  expect learner.next_levels(1) == [0]
+  learner.set_opportunities(1_000_000)
+  expect learner.next_levels(1) == [2]
+  learner.set_opportunities(20)
+  expect learner.next_levels(7) == [4, 6, 7, 5, 3, 1, 0]
 }
