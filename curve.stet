@@ -89,10 +89,12 @@ pub fn Belief.levels(self) -> Size { @moves.size }
 pub fn Belief.estimates(self) -> List<Estimate> {
   claim result.size == @levels()
   claim never_rises(result)
+  claim every estimate in result { estimate.low <= estimate.chance <= estimate.high }
 
   var estimates = List<Estimate>(), weights = [0.0; cell_count], ceiling: Chance = 1.0
   for level, moves in @moves {
     invariant never_rises(estimates) and estimates.all(estimate => estimate.chance >= ceiling)
+    invariant estimates.all(estimate => estimate.low <= estimate.chance <= estimate.high)
 
     var dropping = if level == 0 { 1.0 } else { 0.0 }, mean = 0.0
     for index, move in reverse moves {

@@ -304,6 +304,13 @@ fn Learner.outlook(self, now: Moment) -> Outlook {
 }
 
 fn Learner.forecast_from(self, estimates: [Estimate], now: Moment) -> Forecast {
+  claim result.curve.size == estimates.size
+  claim every level, point in result.curve {
+    point.chance == estimates[level].chance
+      and point.low == estimates[level].low
+      and point.high == estimates[level].high
+  }
+
   chances = estimates.map(estimate => estimate.chance)
   outlook = @outlook(now)
   plan = @plan_for(chances, outlook)
@@ -315,10 +322,12 @@ fn Learner.forecast_from(self, estimates: [Estimate], now: Moment) -> Forecast {
   Forecast { curve: points, plan, expected_leftover: outlook.expected_leftover(chances, plan) }
 }
 
-// The curve has a point for each price on the ladder, and acceptance never rises with price.
+// The curve has a point for each price on the ladder, each range holds its estimate, and acceptance
+// never rises with price.
 spec fn Learner.describes_ladder(self, points: [Point]) -> Bool {
   points.size == @ladder.prices.size
     and (every level, point in points { point.price == @ladder.prices[level] })
+    and (every point in points { point.low <= point.chance <= point.high })
     and every a in points {
       every b in points {
         if a.price < b.price { a.chance >= b.chance }

@@ -203,3 +203,15 @@ test "a price that has set out for a level goes all the way, though the plan cha
   learner.set_opportunities(20)
   expect learner.next_levels(7) == [4, 6, 7, 5, 3, 1, 0]
 }
+
+test "each point's range is the middle 90% of the belief, to within a cell" {
+  var learner = Learner(Terms { ..seats(5, 50), prices: [10] })
+  learner.teach([50], 100)
+
+  // These are the 5th and 95th percentiles of Beta(50.5, 50.5).
+  for forecast in [learner.forecast(start), learner.must_offer(start).forecast] {
+    point = forecast.curve[0]
+    expect 0.4184 - 0.008 <= point.low <= 0.4184
+    expect 0.5816 <= point.high <= 0.5816 + 0.009
+  }
+}
