@@ -27,4 +27,4 @@
 - When the expected opportunities have run out, offers go on. Each is treated as the last, so there's no more exploring.
 - Once the price has set out for a level that's several steps away, it goes all the way, even if the plan changes meanwhile.
 - A level whose price is below `leftover_value` is never aimed for, but may be offered on the way to another.
-- Chances are fitted on a grid, so an estimate is never above 0.995, and can be off by up to 0.006 however many answers there are.
+- Chances are fitted on a grid, so an estimate is never above 0.995, and can be off by up to 0.006 however many answers there are, or 0.007 for a chance above 0.96.

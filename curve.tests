@@ -113,3 +113,15 @@ test "drawn curves never rise, and average out to the estimates" {
     expect 4400 < draws.count(drawn => estimate.low <= drawn[level] <= estimate.high) < 4700
   }
 }
+
+test "with very many answers, an estimate is only off by what the grid loses" {
+  for yeses in 0..=2000 {
+    truth = F64(yeses) / 2000.0
+    estimate = fit([(yeses * 1_000_000, (2000 - yeses) * 1_000_000)])[0]
+
+    // Half of the widest cell is under 0.006. But near 1, the cell that fits the answers best may
+    // not be the nearest, and a chance of 0.9894 is off by 0.0068.
+    expect estimate.chance.is_near(truth, if truth <= 0.96 { 0.006 } else { 0.007 })
+    expect 0.0 < estimate.chance <= 0.995
+  }
+}
