@@ -57,7 +57,27 @@ pub type Book {
     @tallies.size == old @tallies.size and @lifetime == old @lifetime
   }
 
+  // The curve is fitted to the tallies alone, so they have to agree with the offers.
+  claim every level, tally in @tallies {
+    tally.open == @open.values().count(offer => offer.level == level)
+  }
+  claim every level, tally in @tallies {
+    tally.made_total
+      == @open.values().sum(offer => if offer.level == level { offer.made.micros() } else { 0 })
+  }
+  claim @tallies.sum(tally => tally.accepted) == @accepted
+
+  // An offer stays counted at its level, so one that closes without a yes becomes a no there.
+  claim every method except [add] {
+    every level, tally in @tallies { tally.offers() == (old @tallies)[level].offers() }
+  }
+  claim every method except [answer, close] {
+    every level, tally in @tallies { tally.accepted == (old @tallies)[level].accepted }
+  }
+
 pub fn Book.new(stock: Size, levels: Size, lifetime: Duration) -> Book {
+  claim every tally in result.tallies { tally.offers() == 0 }
+
   Book { lifetime, stock, tallies: List.filled(levels, Tally {}) }
 }
 
@@ -87,6 +107,9 @@ pub fn Book.add(edit self, level: Size, price: Int, now: Moment) -> Offer {
   }
 
   claim @accepted == old @accepted and @stock == old @stock
+  claim every at, tally in @tallies {
+    tally.offers() == (old @tallies)[at].offers() + if at == level { 1 } else { 0 }
+  }
 
   @last_id += 1
   offer = Offer { id: @last_id, level, price, made: now, expires: now + @lifetime }
@@ -105,6 +128,10 @@ pub fn Book.answer(edit self, id: Int, is_accepted: Bool, now: Moment) -> Offer 
   claim every other: Int { other == id or @open.get(other) == (old @open).get(other) }
   claim @accepted == old @accepted + if succeeds and is_accepted { 1 } else { 0 }
   claim @stock == old @stock and @last_id == old @last_id
+  claim every level, tally in @tallies {
+    is_yes = succeeds and is_accepted and level == result.level
+    tally.accepted == (old @tallies)[level].accepted + if is_yes { 1 } else { 0 }
+  }
 
   offer = @open.get(id) else fail NotOpen { id }
   if offer.has_expired(now) { fail NotOpen { id } }
@@ -165,6 +192,8 @@ fn Book.close(edit self, offer: Offer, is_accepted: Bool) {
     tally.declined += 1
   }
 }
+
+spec fn Tally.offers(self) -> Int { @accepted + @declined + @open }
 
 // No offer has been added or altered, and any that's gone had run out of time.
 spec fn only_expired(before: Map<Int, Offer>, after: Map<Int, Offer>, now: Moment) -> Bool {

@@ -47,3 +47,10 @@ test "an open offer turns into a no as its time passes, until it's answered" {
   _ = book.answer(first.id, true, at(145))
   expect book.evidence(at(145)) == [Evidence { yeses: 1.0, noes: 0.25, undecided: 0.75 }]
 }
+
+test "however the clock jumps, an open offer is from none to all of a no" {
+  var book = Book(1, 1, 60s)
+  _ = book.add(0, 10, at(100))
+  expect book.evidence(at(each(99, -9_000_000_000))) == [Evidence { undecided: 1.0 }]
+  expect book.evidence(at(each(161, 9_000_000_000))) == [Evidence { noes: 1.0 }]
+}
