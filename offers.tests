@@ -215,3 +215,41 @@ test "each point's range is the middle 90% of the belief, to within a cell" {
     expect 0.5816 <= point.high <= 0.5816 + 0.009
   }
 }
+
+// Half of the buyers pay 30, and a quarter pay 40. Of the 100 units, 40 are on offer at 30.
+fn with_open_offers(opportunities: Size) -> Learner {
+  var learner = Learner(Terms { ..seats(100, opportunities), prices: [30, 40] })
+  learner.teach([1000, 500], 2000)
+  for _ in 0..40 { _ = learner.book.add(0, 30, start) }
+  learner
+}
+
+test "open offers lower the expected leftover once, by what they're still likely to take" {
+  var learner = with_open_offers(20)
+
+  // The buyers to come take 10 units, and the open offers 20 at first.
+  (waited, leftover) = each((0m, 70.0), (5m, 80.0), (10m, 90.0))
+  expect learner.forecast(start + waited).expected_leftover.is_near(leftover, 0.5)
+}
+
+test "open offers slow the pace once, by what they're still likely to take" {
+  var learner = with_open_offers(250)
+
+  // At first 80 units are spare, for 32% of the buyers, and that takes 28% of the offers at 30.
+  (waited, cheaper_share) = each((0m, 0.28), (5m, 0.44), (10m, 0.6))
+  plan = learner.forecast(start + waited).plan
+  expect plan is Plan { cheaper: 0, dearer: 1, .. }
+  expect plan.cheaper_share.is_near(cheaper_share, 0.03)
+}
+
+test "offers are mixed in the plan's shares" {
+  (waited, cheaper_share) = each((0m, 0.28), (5m, 0.44), (10m, 0.6))
+  taught = with_open_offers(250)
+  var cheaper = 0
+  for seed in 0..1000 {
+    var learner = Learner { ..taught, rng: random.new(seed) }
+    if learner.must_offer(start + waited).offer.price == 30 { cheaper += 1 }
+  }
+
+  expect (F64(cheaper) / 1000.0).is_near(cheaper_share, 0.05)
+}

@@ -1,8 +1,12 @@
 // Runs generated calls on the package and on a plain list of offers, and checks the spec's rules.
-import offers { Learner, NotOpen, Offer, Quote, StockPromised, Terms }
+import ./offers { Forecast, Learner, NotOpen, Offer, Quote, StockPromised, Terms }
+import ./book { Evidence }
+import ./curve { Belief }
+import ./pacing { Outlook, best_plan }
 
 type Few = Int where 0 <= it <= 5
 type Prices = List<i8> where 1 <= it.size <= 8
+type Buyers = Int where 0 <= it <= 20
 type Step = Int where 1 <= it <= 3
 
 // The clock can jump either way, by up to twice an offer's lifetime.
@@ -33,47 +37,76 @@ fn check_quote(quote: Quote, entries: [Entry], terms: Terms, now: Moment) {
   // A price's level is the count of different prices below it.
   level = Set.of(terms.prices.filter(price => price < quote.offer.price)).size
   expect terms.prices.has(quote.offer.price) and quote.offer.level == level
-  expect quote.offer.expires == now + terms.lifetime
+  expect quote.offer.made == now and quote.offer.expires == now + terms.lifetime
   expect entries.all(entry => entry.offer.id != quote.offer.id)
   if entries.last() is some(previous) {
     expect (level - previous.offer.level).abs() <= terms.max_step
   }
+}
 
-  curve = quote.forecast.curve
-  expect curve.map(point => point.price) == Set.of(terms.prices).keys().sorted()
-  expect curve.all(a => curve.all(b => a.price >= b.price or a.chance >= b.chance))
+fn evidence_at(price: Int, entries: [Entry], terms: Terms, now: Moment) -> Evidence {
+  here = entries.filter(entry => entry.offer.price == price)
+  open = here.filter(entry => entry.state == :open)
+  waited = open.sum(entry => (now - entry.offer.made).float_seconds())
+  silent = max(waited, 0.0) / terms.lifetime.float_seconds()
+  Evidence {
+    yeses: F64(here.count(entry => entry.state == :accepted)),
+    noes: F64(here.count(entry => entry.state == :closed)) + silent,
+    undecided: F64(open.size) - silent,
+  }
+}
+
+// `terms` has the stock and the opportunities as they are now. The fit, the plan and the leftover
+// each have a slow version in their own tests, so this checks that they're given the right facts.
+fn check_forecast(forecast: Forecast, entries: [Entry], terms: Terms, now: Moment) {
+  points = forecast.curve
+  prices = Set.of(terms.prices).keys().sorted()
+  expect points.map(point => point.price) == prices
+  expect points.all(a => points.all(b => a.price >= b.price or a.chance >= b.chance))
+
+  evidence = prices.map(price => evidence_at(price, entries, terms, now))
+  expect points.map(point => (point.low, point.chance, point.high))
+    == Belief(evidence).estimates().map(fit => (fit.low, fit.chance, fit.high))
+
+  unsold = terms.stock - entries.count(entry => entry.state == :accepted)
+  outlook = Outlook { unsold, opportunities: terms.opportunities, evidence }
+  chances = points.map(point => point.chance)
+  margins = prices.map(price => F64(price - terms.leftover_value))
+  expect forecast.plan == best_plan(margins, chances, outlook.pace(chances))
+  expect forecast.expected_leftover == outlook.expected_leftover(chances, forecast.plan)
+  expect 0.0 <= forecast.expected_leftover <= F64(unsold)
 }
 
 test "any calls keep the rules" (
   prices: Prices,
   max_step: Step,
   units: Few,
+  buyers: Buyers,
+  leftover_value: i8,
   seed: Int,
   calls: List<Call>,
 ) {
-  terms = Terms {
+  var terms = Terms {
     prices: prices.map(price => Int(price)),
     stock: units,
-    opportunities: 20,
+    opportunities: buyers,
     lifetime: 3s,
     max_step,
-    leftover_value: -128,
+    leftover_value: min(leftover_value, prices.max() else panic("there's a price")),
   }
 
-  var learner = Learner(terms, seed), entries = List<Entry>()
-  var stock: Int = units, opportunities = 20, now = Moment.epoch()
+  var learner = Learner(terms, seed), entries = List<Entry>(), now = Moment.epoch()
   for call in calls {
     match call {
       :offer => {
         expire(edit entries, now)
-        opportunities = max(opportunities - 1, 0)
+        terms.opportunities = max(terms.opportunities - 1, 0)
         made = learner.offer(now)
-        expect (made is not none) == (promised(entries) < stock)
+        expect (made is not none) == (promised(entries) < terms.stock)
         if made is some(quote) {
           check_quote(quote, entries, terms, now)
-          unsold = stock - entries.count(entry => entry.state == :accepted)
-          expect 0.0 <= quote.forecast.expected_leftover <= F64(unsold)
           entries.push(Entry { offer: quote.offer, state: :open })
+          check_forecast(quote.forecast, entries, terms, now)
         }
       }
       :accept(back) | :decline(back) => {
@@ -96,7 +129,7 @@ test "any calls keep the rules" (
       }
       :forecast => {
         expire(edit entries, now)
-        _ = learner.forecast(now)
+        check_forecast(learner.forecast(now), entries, terms, now)
       }
       :wait(seconds) => now += seconds * 1s
       :set_stock(wanted) => {
@@ -106,17 +139,17 @@ test "any calls keep the rules" (
           expect learner.set_stock(wanted, now) fails StockPromised { promised: count }
         } else {
           learner.set_stock(wanted, now)
-          stock = wanted
+          terms.stock = wanted
         }
       }
       :set_opportunities(count) => {
         learner.set_opportunities(count)
-        opportunities = count
+        terms.opportunities = count
       }
     }
 
-    expect promised(entries) <= stock
-    expect learner.stock() == stock and learner.opportunities == opportunities
+    expect promised(entries) <= terms.stock
+    expect learner.stock() == terms.stock and learner.opportunities == terms.opportunities
     expect learner.open() == entries.count(entry => entry.state == :open)
     expect learner.accepted() == entries.count(entry => entry.state == :accepted)
   }
