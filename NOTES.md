@@ -15,6 +15,7 @@
 5. Every offer is within the allowed step of the one before it.
 6. Estimated acceptance never rises with price.
 7. While a unit is free, I get an offer to make.
+8. I never sell at a loss: no price below `leftover_value` is offered or planned, not even on the way to another.
 
 ## Other rules
 - Prices may be given in any order, and a repeated one counts once.
@@ -26,5 +27,4 @@
 - A call of `offer` that returns none still uses up an opportunity.
 - When the expected opportunities have run out, offers go on. Each is treated as the last, so there's no more exploring.
 - Once the price has set out for a level that's several steps away, it goes all the way, even if the plan changes meanwhile.
-- A level whose price is below `leftover_value` is never aimed for, but may be offered on the way to another.
 - Chances are fitted on a grid, so an estimate is never above 0.995, and can be off by up to 0.006 however many answers there are, or 0.007 for a chance above 0.96.

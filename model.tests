@@ -37,6 +37,7 @@ fn check_quote(quote: Quote, entries: [Entry], terms: Terms, now: Moment) {
   // A price's level is the count of different prices below it.
   level = Set.of(terms.prices.filter(price => price < quote.offer.price)).size
   expect terms.prices.has(quote.offer.price) and quote.offer.level == level
+  expect quote.offer.price >= terms.leftover_value
   expect quote.offer.made == now and quote.offer.expires == now + terms.lifetime
   expect entries.all(entry => entry.offer.id != quote.offer.id)
   if entries.last() is some(previous) {
@@ -71,6 +72,8 @@ fn check_forecast(forecast: Forecast, entries: [Entry], terms: Terms, now: Momen
   unsold = terms.stock - entries.count(entry => entry.state == :accepted)
   outlook = Outlook { unsold, opportunities: terms.opportunities, evidence }
   chances = points.map(point => point.chance)
+
+  // This is given no floor, since leaving out the prices that lose should never change the plan.
   margins = prices.map(price => F64(price - terms.leftover_value))
   expect forecast.plan == best_plan(margins, chances, outlook.pace(chances))
   expect forecast.expected_leftover == outlook.expected_leftover(chances, forecast.plan)

@@ -84,8 +84,12 @@ pub type Learner {
   pub readonly opportunities: Size,
 }
   claim @book.levels() == @ladder.prices.size
-  claim if @level is some(level) { level < @ladder.prices.size }
-  claim if @target is some(target) { target < @ladder.prices.size }
+  claim @can_offer(@ladder.prices.size - 1)
+  claim if @level is some(level) { @can_offer(level) }
+  claim if @target is some(target) { @can_offer(target) }
+  claim every _, offer in @book.open {
+    @can_offer(offer.level) and offer.price == @ladder.prices[offer.level]
+  }
   claim (@level is none) == (@target is none)
   claim every pub method {
     @ladder == old @ladder
@@ -163,11 +167,15 @@ pub fn Learner.offer(edit self, now: Moment) -> Quote? {
       and offer.made == now
       and offer.expires == now + @book.lifetime
       and @describes_ladder(forecast.curve)
+      and @can_follow(forecast.plan)
   } else {
     @level == old @level
       and @book.last_id == old @book.last_id
       and @open() + @accepted() == @stock()
   }
+
+  // Nothing is ever offered at a loss, not even on the way to another price.
+  claim if result is some(quote) { quote.offer.price >= @leftover_value }
 
   claim if result is some(quote) and old @level is some(previous) {
     (quote.offer.level - previous).abs() <= @ladder.max_step
@@ -233,7 +241,7 @@ pub fn Learner.decline(edit self, id: Int, now: Moment) fails NotOpen {
 
 // Closes the offers that have expired, and returns the forecast without using an opportunity.
 pub fn Learner.forecast(edit self, now: Moment) -> Forecast {
-  claim @describes_ladder(result.curve)
+  claim @describes_ladder(result.curve) and @can_follow(result.plan)
   claim @closes_just_the_expired(old self, now)
 
   @book.expire(now)
@@ -291,8 +299,16 @@ fn Learner.choose_target(edit self, estimates: [Estimate], drawn: [Chance], now:
 }
 
 fn Learner.plan_for(self, chances: [Chance], outlook: Outlook) -> Plan {
+  claim @can_follow(result)
+
   margins = @ladder.prices.map(price => F64(i128(price) - @leftover_value))
-  pacing.best_plan(margins, chances, outlook.pace(chances))
+
+  // A level that loses could only come out best if its chance were 0. The floor rules it out
+  // whatever the chances are.
+  floor = @ladder.prices.find_where(price => price >= @leftover_value)
+    else panic("the top price is no loss")
+
+  pacing.best_plan(margins, chances, outlook.pace(chances), floor)
 }
 
 fn Learner.outlook(self, now: Moment) -> Outlook {
@@ -320,6 +336,15 @@ fn Learner.forecast_from(self, estimates: [Estimate], now: Moment) -> Forecast {
   })
 
   Forecast { curve: points, plan, expected_leftover: outlook.expected_leftover(chances, plan) }
+}
+
+// The level is on the ladder, and a sale there is no loss.
+spec fn Learner.can_offer(self, level: Int) -> Bool {
+  0 <= level < @ladder.prices.size and @ladder.prices[level] >= @leftover_value
+}
+
+spec fn Learner.can_follow(self, plan: Plan) -> Bool {
+  @can_offer(plan.cheaper) and @can_offer(plan.dearer)
 }
 
 // The curve has a point for each price on the ladder, each range holds its estimate, and acceptance

@@ -253,3 +253,29 @@ test "offers are mixed in the plan's shares" {
 
   expect (F64(cheaper) / 1000.0).is_near(cheaper_share, 0.05)
 }
+
+test "the plan weighs what a sale gains over leftover_value" {
+  // 20 takes in the most. But over a value of 15, 30 gains the most, and over 30, 40 does.
+  (leftover_value, price) = each((-100, 10), (0, 20), (15, 30), (30, 40), (50, 50))
+  var learner = Learner(Terms { ..seats(1000, 10), leftover_value })
+  learner.teach([950, 800, 450, 200, 50], 1000)
+  expect learner.must_offer(start).offer.price == price
+}
+
+test "no price below leftover_value is offered, though every other is refused" {
+  var learner = Learner(Terms { ..seats(100, 50), leftover_value: each(11, 30, 50) }, each(0..4))
+  for _ in 0..60 {
+    Quote { offer, forecast } = learner.must_offer(start)
+    expect offer.price >= learner.leftover_value
+    expect forecast.curve[forecast.plan.cheaper].price >= learner.leftover_value
+    learner.decline(offer.id, start)
+  }
+}
+
+test "a margin is exact even when the prices are too large for a float" {
+  base = 1 << 60
+  terms = Terms { ..seats(1000, 10), prices: [base - 1, base + 1, base + 2], leftover_value: base }
+  var learner = Learner(terms)
+  learner.teach([900, 300, 250], 1000)
+  expect learner.must_offer(start).offer.price == base + 2
+}

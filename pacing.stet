@@ -30,18 +30,19 @@ pub fn Outlook.pace(self, chances: [Chance]) -> F64 {
 
 // Returns the plan that earns the most without selling faster than `pace`, or the top level if even
 // that's too fast. The chances mustn't rise with the level. A level's margin is what a sale there
-// gains over keeping the unit.
-pub fn best_plan(margins: [F64], chances: [Chance], pace: F64) -> Plan {
-  require margins.size == chances.size, chances.size >= 1
+// gains over keeping the unit. No level below `floor` is used.
+pub fn best_plan(margins: [F64], chances: [Chance], pace: F64, floor: Size = 0) -> Plan {
+  require margins.size == chances.size, floor < chances.size
 
-  claim result.dearer < chances.size
+  claim floor <= result.cheaper and result.dearer < chances.size
   claim if (every high in 0..chances.size {
     every low in 0..high { chances[high] <= chances[low] }
   }) {
     chances[result.dearer] <= pace or result == Plan.only(chances.size - 1)
   }
 
-  first_slow = chances.find_where(chance => chance <= pace) else return Plan.only(chances.size - 1)
+  top = Plan.only(chances.size - 1)
+  first_slow = max(floor, chances.find_where(chance => chance <= pace) else return top)
   var best = Plan.only(first_slow)
   for level in first_slow + 1..chances.size {
     if earning(Plan.only(level), margins, chances) > earning(best, margins, chances) {
@@ -49,7 +50,7 @@ pub fn best_plan(margins: [F64], chances: [Chance], pace: F64) -> Plan {
     }
   }
 
-  if first_slow == 0 { return best }
+  if first_slow == floor { return best }
 
   // The level below sells too fast alone, but some share of it meets the pace exactly.
   (fast, slow) = (chances[first_slow - 1], chances[first_slow])

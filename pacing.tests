@@ -22,6 +22,11 @@ test "a level that loses on each sale isn't mixed in" {
   expect best_plan([-5.0, 5.0], [0.9, 0.1], 0.5) == Plan.only(1)
 }
 
+test "no level below the floor is planned, alone or in a mix" {
+  expect best_plan(margins, chances, each(0.4375, 0.9), floor: 2) == Plan.only(2)
+  expect best_plan([-5.0, 5.0], [0.0, 0.0], 0.5, floor: 1) == Plan.only(1)
+}
+
 test "open offers slow the pace by what they're likely to take" {
   evidence = [0.0, 8.0, 4.0, 0.0].map(undecided => Evidence { undecided })
   expect Outlook { unsold: 16, opportunities: 40, evidence }.pace(chances) == 0.25
