@@ -279,3 +279,50 @@ test "a margin is exact even when the prices are too large for a float" {
   learner.teach([900, 300, 250], 1000)
   expect learner.must_offer(start).offer.price == base + 2
 }
+
+test "once the opportunities have run out, each offer is the one that the forecast plans" {
+  expected = each(0, 3)
+  var learner = Learner(Terms { ..seats(100, expected), max_step: 4 }, each(0..4))
+  _ = learner.next_levels(expected)
+  for minute in 0..30 {
+    now = start + minute * 1m
+    plan = learner.forecast(now).plan
+    offer = learner.must_offer(now).offer
+    expect offer.level == plan.cheaper and offer.level == plan.dearer
+    if minute % 3 == 0 { _ = learner.accept(offer.id, now) }
+  }
+}
+
+test "an offer is chosen by the same evidence that its forecast shows" {
+  // Buyers at the top price are silent, and at some point that makes the lower one better.
+  var learner = Learner(Terms { ..seats(100, 0), prices: [10, 25], lifetime: 100us })
+  for _ in 0..10 { _ = learner.book.add(1, 25, start) }
+
+  var levels = Set<Size>()
+  for micros in 0..100 {
+    var later = copy learner
+    Quote { offer, forecast } = later.must_offer(start + micros * 1us)
+    expect forecast == later.forecast(offer.made) and offer.level == forecast.plan.dearer
+    levels.add(offer.level)
+  }
+
+  expect levels.size == 2
+}
+
+// Counts the seeds, of 400, whose next offer isn't the one that the forecast plans.
+fn explorers(opportunities: Size) -> Int {
+  var taught = Learner(seats(1_000_000, opportunities))
+  taught.teach([4, 3, 2, 1, 1], 4)
+  planned = taught.forecast(start).plan.dearer
+  var count = 0
+  for seed in 0..400 {
+    var learner = Learner { ..taught, rng: random.new(seed) }
+    if learner.must_offer(start).offer.level != planned { count += 1 }
+  }
+
+  count
+}
+
+test "with the same answers, it explores less the fewer opportunities are left" {
+  expect explorers(10_000) > explorers(10) > explorers(2) > explorers(0) == 0
+}
