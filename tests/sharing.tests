@@ -1,0 +1,51 @@
+// Several buyers use one learner at the same time, as the README says that tasks should.
+import offers { Learner, Offer, Terms }
+import sim
+import tasks
+
+shared port Seats = Learner { offer, accept, decline, accepted, open }
+
+data Sale { offer: Offer, paid: Int, at: Moment }
+
+// Asks for an offer three times, and thinks about each for up to twice its lifetime.
+fn buy() -> List<Sale> {
+  var sales = List<Sale>()
+  for _ in 0..3 {
+    quote = Seats.offer(Clock.now())
+    expect Seats.open() + Seats.accepted() <= 3
+    _ = tasks.sleep(Sim.below(5) * 1s)
+    offer = quote?.offer else continue
+
+    // The answer is sent twice, and the two race each other and the expiry.
+    answers = tasks.map_index(2, _ => answer(offer))
+    sales += answers.filter_map(sale => sale)
+  }
+
+  sales
+}
+
+fn answer(offer: Offer) -> Sale? {
+  _ = tasks.sleep(Sim.below(2) * 1ms)
+  now = Clock.now()
+  if Sim.below(3) == 0 {
+    Seats.decline(offer.id, now) catch _ {}
+    return none
+  }
+
+  paid = Seats.accept(offer.id, now) catch _ { return none }
+  Sale { offer, paid, at: now }
+}
+
+fn three_seats() -> Learner {
+  Learner(Terms { prices: [10, 20, 30], stock: 3, opportunities: 15, lifetime: 2s })
+}
+
+test "buyers who act at once get no more than the stock, each at the price that they were offered"
+    with Seats = three_seats() {
+  sales = simulate(only: [], () => tasks.map_index(5, _ => buy())).flat_map(own => own)
+  expect sales.size <= 3 and sales.size == Seats.accepted()
+  expect Set.of(sales.map(sale => sale.offer.id)).size == sales.size
+  for sale in sales {
+    expect sale.paid == sale.offer.price and sale.at < sale.offer.expires
+  }
+}
