@@ -1,0 +1,52 @@
+// Runs the package at its real size, with 100,000 offers open at once.
+import offers { Learner, Offer, Terms }
+
+const stock = 100_000
+const start = Moment.from_seconds(1_800_000_000)
+
+fn check(holds: Bool, rule: Str) {
+  if not holds { panic("broken: {rule}") }
+}
+
+// Returns the time for an offer and its refusal. It's the best of several batches, so that a busy
+// machine doesn't count.
+fn time_per_offer(edit learner: Learner, now: Moment) -> Duration {
+  var best = 1h
+  for _ in 0..20 {
+    began = Clock.monotonic()
+    for _ in 0..100 {
+      quote = learner.offer(now) else panic("a unit is free")
+      learner.decline(quote.offer.id, now)
+    }
+
+    best = min(best, (Clock.monotonic() - began) / 100)
+  }
+
+  best
+}
+
+fn main() {
+  var learner =
+    Learner(Terms { prices: [20, 30, 40], stock, opportunities: 2 * stock, lifetime: 1h })
+  with_few = time_per_offer(edit learner, start)
+
+  var open = List<Offer>()
+  for n in 0..stock {
+    quote = learner.offer(start + n * 1ms) else panic("a unit is free")
+    open.push(quote.offer)
+  }
+
+  now = start + 10m
+  check(learner.offer(now) is none, "there's no offer beyond the stock")
+  learner.decline(open[0].id, now)
+  with_many = time_per_offer(edit learner, now)
+  Console.print("An offer takes {with_few} with one open, and {with_many} with {stock}")
+  check(with_many <= with_few * 4, "open offers don't slow the next one down")
+
+  for n in 1..stock by 2 {
+    check(learner.accept(open[n].id, now) == open[n].price, "an open offer keeps its price")
+  }
+
+  _ = learner.forecast(start + 2h)
+  check(learner.open() == 0 and learner.accepted() == stock / 2, "the rest expire")
+}
