@@ -97,3 +97,18 @@ test "the expected leftover is within a seventh of a unit of the exact one" {
     }
   }
 }
+
+test "an open offer takes from the leftover by the chance at its own level" {
+  evidence = [0.0, 8.0, 4.0, 16.0].map(undecided => Evidence { undecided })
+  outlook = Outlook { unsold: 100, opportunities: 8, evidence }
+
+  // The open offers take 5, 1 and 2 units, and the buyers to come take 7.
+  expect outlook.expected_leftover(chances, Plan.only(0)).is_near(85.0, 1e-9)
+}
+
+test "the expected leftover is never below 0, however far demand is beyond the stock" {
+  for opportunities in 0..3000 {
+    outlook = Outlook { unsold: 10, opportunities, evidence: [] }
+    expect 0.0 <= outlook.expected_leftover(chances, Plan.only(1)) <= 10.0
+  }
+}
