@@ -6,6 +6,7 @@
 - **Is the stock of paid tasks a count or a budget?** Taken as a count: each offer is for one unit.
 - **Does an offer that expires count as a no?** Taken as yes, since many programs never hear a refusal.
 - **Should offers be held back when even the top price would sell out early?** Taken as no. It would earn nothing more, and would risk leftovers.
+- **Should an answer that comes too late close its offer?** Taken as no, since a call that fails changes nothing. So if the clock then goes back, the offer can still be accepted. Its unit is still held, so nothing is oversold.
 
 ## Rules that must always hold
 1. I never promise more than I have: open and accepted offers together never exceed the stock.
