@@ -165,6 +165,19 @@ test "an offer that was seen to have expired stays closed when the clock goes ba
   expect learner.accept(offer.id, start) fails NotOpen { id: offer.id }
 }
 
+test "an offer that was refused as too late can't be sold by an answer with an earlier time" {
+  var learner = Learner(seats(1, 50))
+  offer = learner.must_offer(start).offer
+  if each(true, false) {
+    expect learner.accept(offer.id, offer.expires) fails NotOpen { id: offer.id }
+  } else {
+    expect learner.decline(offer.id, offer.expires) fails NotOpen { id: offer.id }
+  }
+
+  expect learner.accept(offer.id, offer.expires - 1ms) fails NotOpen { id: offer.id }
+  expect learner.accepted() == 0 and learner.open() == 0
+}
+
 // On these eight prices, 10 earns the most while the stock is plentiful, and 17 sells the slowest.
 fn taught_on_long_ladder(max_step: Size) -> Learner {
   var learner =
