@@ -213,10 +213,12 @@ pub fn Learner.offer(edit self, now: Moment) -> Quote? {
 // Records a yes, and returns the price that was offered.
 pub fn Learner.accept(edit self, id: Int, now: Moment) -> Int fails NotOpen {
   claim succeeds == ((old @book.open).get(id) is some(offer) and now < offer.expires)
+
+  // Whatever a buyer is told is final, so no later call can sell this offer.
+  claim not @book.open.has(id)
+
   claim if succeeds {
-    result == (old @book.open)[id].price
-      and not @book.open.has(id)
-      and @accepted() == old @accepted() + 1
+    result == (old @book.open)[id].price and @accepted() == old @accepted() + 1
   } else {
     identical(self, old self)
   }
@@ -231,7 +233,8 @@ pub fn Learner.accept(edit self, id: Int, now: Moment) -> Int fails NotOpen {
 // Records a no, which frees the offer's unit. An offer that's left to expire counts as a no too.
 pub fn Learner.decline(edit self, id: Int, now: Moment) fails NotOpen {
   claim succeeds == ((old @book.open).get(id) is some(offer) and now < offer.expires)
-  claim if succeeds { not @book.open.has(id) } else { identical(self, old self) }
+  claim not @book.open.has(id)
+  claim if fails { identical(self, old self) }
   claim every other: Int {
     other == id or @book.open.get(other) == (old @book.open).get(other)
   }
