@@ -6,7 +6,6 @@
 - **Is the stock of paid tasks a count or a budget?** Taken as a count: each offer is for one unit.
 - **Does an offer that expires count as a no?** Taken as yes, since many programs never hear a refusal.
 - **Should offers be held back when even the top price would sell out early?** Taken as no. It would earn nothing more, and would risk leftovers.
-- **Should an answer that comes too late close its offer?** Taken as no, since a call that fails changes nothing. So if the clock then goes back, the offer can still be accepted. Its unit is still held, so nothing is oversold.
 
 ## Rules that must always hold
 1. I never promise more than I have: open and accepted offers together never exceed the stock.
@@ -23,7 +22,7 @@
 - Terms are refused if they have no prices, no positive lifetime or a step of 0, or if every price is below `leftover_value`.
 - The first offer may be at any level. After that the step is from the latest offer, whatever became of it.
 - An offer can't be accepted at the very moment when it expires, and can't be withdrawn before then.
-- Once `offer`, `forecast` or `set_stock` has seen that an offer has expired, it stays closed even if the clock goes back.
+- `offer`, `forecast` and `set_stock` close every offer that has expired. An answer that's too late closes just its own, as a no. A closed offer stays closed even if the clock goes back.
 - An open offer counts as a no by the share of its lifetime that has passed, until it's answered. If the clock goes back to before it was made, that share is negative and is set against the other open offers at its price, but their total is never below 0.
 - A call of `offer` that returns none still uses up an opportunity.
 - When the expected opportunities have run out, offers go on. Each is treated as the last, so there's no more exploring.

@@ -120,11 +120,13 @@ pub fn Book.add(edit self, level: Size, price: Int, now: Moment) -> Offer {
   offer
 }
 
-// Closes an offer with its answer, and returns it.
+// Closes an offer with its answer, and returns it. An answer that's too late fails, and closes it
+// as a no, since the next answer might come with an earlier time.
 pub fn Book.answer(edit self, id: Int, is_accepted: Bool, now: Moment) -> Offer fails NotOpen {
   claim succeeds == ((old @open).get(id) is some(offer) and now < offer.expires)
-  claim if succeeds { (old @open).get(id) == result and not @open.has(id) }
-  claim if fails { identical(self, old self) }
+  claim not @open.has(id)
+  claim if succeeds { (old @open).get(id) == result }
+  claim if not (old @open).has(id) { identical(self, old self) }
   claim every other: Int { other == id or @open.get(other) == (old @open).get(other) }
   claim @accepted == old @accepted + if succeeds and is_accepted { 1 } else { 0 }
   claim @stock == old @stock and @last_id == old @last_id
@@ -134,7 +136,11 @@ pub fn Book.answer(edit self, id: Int, is_accepted: Bool, now: Moment) -> Offer 
   }
 
   offer = @open.get(id) else fail NotOpen { id }
-  if offer.has_expired(now) { fail NotOpen { id } }
+  if offer.has_expired(now) {
+    @close(offer, false)
+    fail NotOpen { id }
+  }
+
   @close(offer, is_accepted)
   offer
 }

@@ -20,10 +20,12 @@ test "an offer is answered only once" {
 }
 
 test "an offer can be accepted up to its expiry, but not at it" {
-  var book = Book(1, 1, 60s)
-  offer = book.add(0, 10, at(0))
-  expect book.answer(offer.id, true, at(60)) fails NotOpen { id: offer.id }
-  expect book.answer(offer.id, true, at(60) - 1us) == offer
+  var book = Book(2, 1, 60s)
+  late = book.add(0, 10, at(0))
+  in_time = book.add(0, 10, at(0))
+  expect book.answer(late.id, true, at(60)) fails NotOpen { id: late.id }
+  expect book.answer(in_time.id, true, at(60) - 1us) == in_time
+  expect book.tallies == [Tally { accepted: 1, declined: 1 }]
 }
 
 test "an offer with a distant expiry doesn't keep later offers from expiring" {

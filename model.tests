@@ -120,8 +120,10 @@ test "any calls keep the rules" (
 
         id = entry.offer.id
         if entry.state != :open or now >= entry.offer.expires {
+          if call is :decline(_) { expect learner.decline(id, now) fails NotOpen { id } }
           expect learner.accept(id, now) fails NotOpen { id }
           expect learner.decline(id, now) fails NotOpen { id }
+          if entry.state == :open { entry.state = :closed }
         } else if call is :accept(_) {
           expect learner.accept(id, now) == entry.offer.price
           entry.state = :accepted

@@ -210,19 +210,17 @@ pub fn Learner.offer(edit self, now: Moment) -> Quote? {
   Quote { offer, forecast: @forecast_from(estimates, now) }
 }
 
-// Records a yes, and returns the price that was offered.
+// Records a yes, and returns the price that was offered. If it's too late, the offer closes as a
+// no.
 pub fn Learner.accept(edit self, id: Int, now: Moment) -> Int fails NotOpen {
   claim succeeds == ((old @book.open).get(id) is some(offer) and now < offer.expires)
 
   // Whatever a buyer is told is final, so no later call can sell this offer.
   claim not @book.open.has(id)
 
-  claim if succeeds {
-    result == (old @book.open)[id].price and @accepted() == old @accepted() + 1
-  } else {
-    identical(self, old self)
-  }
-
+  claim if succeeds { result == (old @book.open)[id].price }
+  claim @accepted() == old @accepted() + if succeeds { 1 } else { 0 }
+  claim if not (old @book.open).has(id) { identical(self, old self) }
   claim every other: Int {
     other == id or @book.open.get(other) == (old @book.open).get(other)
   }
@@ -234,7 +232,7 @@ pub fn Learner.accept(edit self, id: Int, now: Moment) -> Int fails NotOpen {
 pub fn Learner.decline(edit self, id: Int, now: Moment) fails NotOpen {
   claim succeeds == ((old @book.open).get(id) is some(offer) and now < offer.expires)
   claim not @book.open.has(id)
-  claim if fails { identical(self, old self) }
+  claim if not (old @book.open).has(id) { identical(self, old self) }
   claim every other: Int {
     other == id or @book.open.get(other) == (old @book.open).get(other)
   }
@@ -273,8 +271,8 @@ pub fn Learner.stock(self) -> Size { @book.stock }
 // The count of offers that have been accepted.
 pub fn Learner.accepted(self) -> Size { @book.accepted }
 
-// The count of open offers. One that has expired is counted until the next `offer`, `forecast` or
-// `set_stock`.
+// The count of open offers. One that has expired is counted until it's answered, or until the next
+// `offer`, `forecast` or `set_stock`.
 pub fn Learner.open(self) -> Size { @book.open.size }
 
 // More opportunities may come than were expected.
