@@ -255,6 +255,18 @@ test "open offers slow the pace once, by what they're still likely to take" {
   expect plan.cheaper_share.is_near(cheaper_share, 0.03)
 }
 
+test "one offer that was made while the clock was ahead doesn't hide the silence of the rest" {
+  var learner = Learner(Terms { ..seats(1000, 1000), prices: [10] })
+  _ = learner.must_offer(start + 24h)
+  for buyer in 0..100 {
+    offer = learner.must_offer(start).offer
+    if buyer < 20 { _ = learner.accept(offer.id, start) }
+  }
+
+  // There are 20 yeses, and each of the 80 silent buyers is nine tenths of a no.
+  expect learner.forecast(start + 9m).curve[0].chance.is_near(20.5 / 93.0, 0.005)
+}
+
 test "offers are mixed in the plan's shares" {
   (waited, cheaper_share) = each((0m, 0.28), (5m, 0.44), (10m, 0.6))
   taught = with_open_offers(250)
