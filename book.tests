@@ -56,3 +56,27 @@ test "however the clock jumps, an open offer is from none to all of a no" {
   expect book.evidence(at(each(99, -9_000_000_000))) == [Evidence { undecided: 1.0 }]
   expect book.evidence(at(each(161, 9_000_000_000))) == [Evidence { noes: 1.0 }]
 }
+
+type Level = Int where 0 <= it <= 2
+
+// The times are in any order, and no offer has expired by `now`.
+test "each open offer is as much evidence among others as it is alone" (
+  offers: List<(Level, i8)>,
+  now: i8,
+) {
+  lifetime = each(256s, Duration.from_seconds(Int.max_value()))
+  var book = Book(offers.size, 3, lifetime), noes = [0.0; 3], undecided = [0.0; 3]
+  for (level, made) in offers {
+    var alone = Book(1, 1, lifetime)
+    _ = alone.add(0, 10, at(made))
+    own = alone.evidence(at(now))[0]
+    noes[level] += own.noes
+    undecided[level] += own.undecided
+    _ = book.add(level, 10, at(made))
+  }
+
+  for level, seen in book.evidence(at(now)) {
+    expect seen.noes.is_near(noes[level], noes[level] * 1e-9)
+    expect seen.undecided.is_near(undecided[level], undecided[level] * 1e-9)
+  }
+}

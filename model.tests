@@ -48,8 +48,8 @@ fn check_quote(quote: Quote, entries: [Entry], terms: Terms, now: Moment) {
 fn evidence_at(price: Int, entries: [Entry], terms: Terms, now: Moment) -> Evidence {
   here = entries.filter(entry => entry.offer.price == price)
   open = here.filter(entry => entry.state == :open)
-  waited = open.sum(entry => (now - entry.offer.made).float_seconds())
-  silent = max(waited, 0.0) / terms.lifetime.float_seconds()
+  waited = open.sum(entry => max(now - entry.offer.made, 0s).float_seconds())
+  silent = waited / terms.lifetime.float_seconds()
   Evidence {
     yeses: F64(here.count(entry => entry.state == :accepted)),
     noes: F64(here.count(entry => entry.state == :closed)) + silent,
