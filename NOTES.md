@@ -23,7 +23,7 @@
 - The first offer may be at any level. After that the step is from the latest offer, whatever became of it.
 - An offer can't be accepted at the very moment when it expires, and can't be withdrawn before then.
 - `offer`, `forecast` and `set_stock` close every offer that has expired. An answer that's too late closes just its own, as a no. A closed offer stays closed even if the clock goes back.
-- An open offer counts as a no by the share of its lifetime that has passed, until it's answered. If the clock goes back to before it was made, that share is negative and is set against the other open offers at its price, but their total is never below 0.
+- An open offer counts as a no by the share of its lifetime that has passed, until it's answered. If the clock goes back to before it was made, that share is 0.
 - A call of `offer` that returns none still uses up an opportunity.
 - When the expected opportunities have run out, offers go on. Each is treated as the last, so there's no more exploring.
 - Once the price has set out for a level that's several steps away, it goes all the way, even if the plan changes meanwhile.

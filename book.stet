@@ -41,17 +41,19 @@ pub type Book {
   pub readonly last_id: Int = 0,
   tallies: List<Tally>,
 
-  // The open offers by (expiry, id), so that finding the expired ones doesn't visit the rest.
-  deadlines: SortedMap<(Moment, Int), ()> = SortedMap.new(),
+  // The open offers by (made, id), so that finding the oldest or the newest doesn't visit the rest.
+  // All have one lifetime, so they expire in this order too.
+  timeline: SortedMap<(Moment, Int), ()> = SortedMap.new(),
 }
   claim @open.size + @accepted <= @stock
   claim every id, offer in @open {
     id == offer.id and id <= @last_id and offer.level < @tallies.size
   }
-  claim @deadlines.is_valid()
-  claim every id, offer in @open { @deadlines.has((offer.expires, id)) }
-  claim every entry in @deadlines.entries() {
-    @open.get(entry.key.1) is some(offer) and offer.expires == entry.key.0
+  claim every _, offer in @open { offer.expires == offer.made + @lifetime }
+  claim @timeline.is_valid()
+  claim every id, offer in @open { @timeline.has((offer.made, id)) }
+  claim every entry in @timeline.entries() {
+    @open.get(entry.key.1) is some(offer) and offer.made == entry.key.0
   }
   claim every method {
     @tallies.size == old @tallies.size and @lifetime == old @lifetime
@@ -114,7 +116,7 @@ pub fn Book.add(edit self, level: Size, price: Int, now: Moment) -> Offer {
   @last_id += 1
   offer = Offer { id: @last_id, level, price, made: now, expires: now + @lifetime }
   @open[offer.id] = offer
-  _ = @deadlines.put((offer.expires, offer.id), ())
+  _ = @timeline.put((offer.made, offer.id), ())
   @tallies[level].open += 1
   @tallies[level].made_total += now.micros()
   offer
@@ -152,10 +154,10 @@ pub fn Book.expire(edit self, now: Moment) {
   claim every _, offer in @open { now < offer.expires }
   claim @accepted == old @accepted and @stock == old @stock and @last_id == old @last_id
 
-  while @deadlines.first() is some(soonest) {
+  while @timeline.first() is some(oldest) {
     decreases @open.size
 
-    offer = @open.get(soonest.key.1) else panic("only an open offer has a deadline")
+    offer = @open.get(oldest.key.1) else panic("only open offers are on the timeline")
     if not offer.has_expired(now) { return }
     @close(offer, false)
   }
@@ -167,11 +169,18 @@ pub fn Book.expire(edit self, now: Moment) {
 pub fn Book.evidence(self, now: Moment) -> List<Evidence> {
   claim result.size == @levels()
 
-  @tallies.map(tally => {
-    waited = i128(tally.open) * now.micros() - tally.made_total
+  var waited = @tallies.map(tally => i128(tally.open) * now.micros() - tally.made_total)
 
-    // If the clock has jumped back, the offers seem to have waited for less than no time.
-    silent = (F64(waited) / F64(@lifetime.micros())).clamp(0.0, F64(tally.open))
+  // If the clock has gone back, some offers were made after `now`. They haven't waited at all, so
+  // this takes their negative waits out of the sums.
+  for entry in @timeline.iter().greater_than((now, Int.max_value())) {
+    offer = @open.get(entry.key.1) else panic("only open offers are on the timeline")
+    waited[offer.level] += (offer.made - now).micros()
+  }
+
+  List.filled_by(@tallies.size, level => {
+    tally = @tallies[level]
+    silent = min(F64(waited[level]) / F64(@lifetime.micros()), F64(tally.open))
     Evidence {
       yeses: F64(tally.accepted),
       noes: F64(tally.declined) + silent,
@@ -186,7 +195,7 @@ fn Book.close(edit self, offer: Offer, is_accepted: Bool) {
   proved require @open.get(offer.id) == offer
 
   @open.swap_remove(offer.id)
-  _ = @deadlines.remove((offer.expires, offer.id))
+  _ = @timeline.remove((offer.made, offer.id))
 
   edit tally = @tallies[offer.level]
   tally.open -= 1
