@@ -1,6 +1,14 @@
 # Notes
 
 ## Open questions about the spec
+- **Should a learner refuse another learner's ids?** Taken as no: each counts from 1. So after a restart, a buyer who was offered 50 can be charged 300 on someone else's offer. The alternative is for `accept` and `decline` to take the whole `Offer`, which callers would have to keep.
+- **Should it be impossible to copy a learner?** Taken as no, so a caller's slip can sell one unit many times. A `unique` Learner would stop that, but couldn't be kept in `shared_state`, where Stet's servers keep such state.
+- **Should the plan and the leftover allow for people who get no offer because every unit is held?** Taken as no, since the terms don't say how fast people come. With 50 units, 400 people, silent refusals and 60 people in each lifetime, it forecasts 2 left over and leaves 14. The alternative is to ask for the time that's left.
+- **Should it learn how long answers take?** Taken as no: an open offer turns into a no evenly over its lifetime. With silent refusals and a lifetime of a day, the estimates after 600 people in ten minutes are about 0.7 too high, and their ranges almost never hold the truth.
+- **Should old answers fade?** Taken as no. If the best price stops selling after 1,000 offers, the next 1,000 can sell nothing.
+- **Should a target be dropped when the plan changes?** Taken as no, so that distant levels get tried. On a ladder of 100 prices with a step of 1, the price can then move away from the plan for 64 offers in a row.
+- **Should exploring have a budget?** Taken as no. On the ladder 1, 10, 10,000, where nobody pays the top price, it's offered to about 950 of the first 1,000 people.
+- **May a mix use levels that aren't neighbors?** Taken as no, as the spec says. Where acceptance is flat over several prices, that can earn a fifth less.
 - **Is the allowed step counted in levels or in money?** Taken as levels of the ladder, so that every price can be reached on an uneven ladder.
 - **How can acceptance "only fall" for an incentive, which is taken more as it grows?** An incentive is taken as a negative price, so a larger reward is a lower price.
 - **Is the stock of paid tasks a count or a budget?** Taken as a count: each offer is for one unit.
