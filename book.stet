@@ -124,12 +124,15 @@ pub fn Book.add(edit self, level: Size, price: Int, now: Moment) -> Offer {
 
 // Closes an offer with its answer, and returns it. An answer that's too late fails, and closes it
 // as a no, since the next answer might come with an earlier time.
-pub fn Book.answer(edit self, id: Int, is_accepted: Bool, now: Moment) -> Offer fails NotOpen {
-  claim succeeds == ((old @open).get(id) is some(offer) and now < offer.expires)
-  claim not @open.has(id)
-  claim if succeeds { (old @open).get(id) == result }
-  claim if not (old @open).has(id) { identical(self, old self) }
-  claim every other: Int { other == id or @open.get(other) == (old @open).get(other) }
+pub fn Book.answer(edit self, offer: Offer, is_accepted: Bool, now: Moment) -> Offer fails NotOpen {
+  claim succeeds == ((old @open).get(offer.id) is some(own) and now < own.expires)
+  claim not @open.has(offer.id)
+  claim if succeeds { (old @open).get(offer.id) == result }
+  claim if not (old @open).has(offer.id) { identical(self, old self) }
+  claim every other: Int {
+    other == offer.id or @open.get(other) == (old @open).get(other)
+  }
+
   claim @accepted == old @accepted + if succeeds and is_accepted { 1 } else { 0 }
   claim @stock == old @stock and @last_id == old @last_id
   claim every level, tally in @tallies {
@@ -137,14 +140,14 @@ pub fn Book.answer(edit self, id: Int, is_accepted: Bool, now: Moment) -> Offer 
     tally.accepted == (old @tallies)[level].accepted + if is_yes { 1 } else { 0 }
   }
 
-  offer = @open.get(id) else fail NotOpen { id }
-  if offer.has_expired(now) {
-    @close(offer, false)
-    fail NotOpen { id }
+  own = @open.get(offer.id) else fail NotOpen { id: offer.id }
+  if own.has_expired(now) {
+    @close(own, false)
+    fail NotOpen { id: offer.id }
   }
 
-  @close(offer, is_accepted)
-  offer
+  @close(own, is_accepted)
+  own
 }
 
 // Closes the offers whose time is up, which frees their units.

@@ -114,21 +114,30 @@ test "any calls keep the rules" (
       }
       :accept(back) | :decline(back) => {
         edit entry = entries.get(entries.size - 1 - back) else {
-          expect learner.accept(-back, now) fails NotOpen { .. }
+          unmade = Offer {
+            id: -back,
+            level: 0,
+            price: terms.prices[0],
+            made: now,
+            expires: now + 3s,
+          }
+
+          expect learner.accept(unmade, now) fails NotOpen { .. }
           continue
         }
 
-        id = entry.offer.id
-        if entry.state != :open or now >= entry.offer.expires {
-          if call is :decline(_) { expect learner.decline(id, now) fails NotOpen { id } }
-          expect learner.accept(id, now) fails NotOpen { id }
-          expect learner.decline(id, now) fails NotOpen { id }
+        offer = entry.offer
+        id = offer.id
+        if entry.state != :open or now >= offer.expires {
+          if call is :decline(_) { expect learner.decline(offer, now) fails NotOpen { id } }
+          expect learner.accept(offer, now) fails NotOpen { id }
+          expect learner.decline(offer, now) fails NotOpen { id }
           if entry.state == :open { entry.state = :closed }
         } else if call is :accept(_) {
-          expect learner.accept(id, now) == entry.offer.price
+          expect learner.accept(offer, now) == offer.price
           entry.state = :accepted
         } else {
-          learner.decline(id, now)
+          learner.decline(offer, now)
           entry.state = :closed
         }
       }

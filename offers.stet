@@ -3,7 +3,7 @@
 //     terms = Terms { prices: [20, 30, 40], stock: 50, opportunities: 400, lifetime: 10m }
 //     var seats = Learner(terms)
 //     quote = seats.offer(now) else return  // There's none if no seat is free.
-//     price = seats.accept(quote.offer.id, now)
+//     price = seats.accept(quote.offer, now)
 //
 // An incentive is a negative price. The package uses no clock: each call is told the time.
 
@@ -212,32 +212,32 @@ pub fn Learner.offer(edit self, now: Moment) -> Quote? {
 
 // Records a yes, and returns the price that was offered. If it's too late, the offer closes as a
 // no.
-pub fn Learner.accept(edit self, id: Int, now: Moment) -> Int fails NotOpen {
-  claim succeeds == ((old @book.open).get(id) is some(offer) and now < offer.expires)
+pub fn Learner.accept(edit self, offer: Offer, now: Moment) -> Int fails NotOpen {
+  claim succeeds == ((old @book.open).get(offer.id) is some(own) and now < own.expires)
 
   // Whatever a buyer is told is final, so no later call can sell this offer.
-  claim not @book.open.has(id)
+  claim not @book.open.has(offer.id)
 
-  claim if succeeds { result == (old @book.open)[id].price }
+  claim if succeeds { result == (old @book.open)[offer.id].price }
   claim @accepted() == old @accepted() + if succeeds { 1 } else { 0 }
-  claim if not (old @book.open).has(id) { identical(self, old self) }
+  claim if not (old @book.open).has(offer.id) { identical(self, old self) }
   claim every other: Int {
-    other == id or @book.open.get(other) == (old @book.open).get(other)
+    other == offer.id or @book.open.get(other) == (old @book.open).get(other)
   }
 
-  @book.answer(id, true, now).price
+  @book.answer(offer, true, now).price
 }
 
 // Records a no, which frees the offer's unit. An offer that's left to expire counts as a no too.
-pub fn Learner.decline(edit self, id: Int, now: Moment) fails NotOpen {
-  claim succeeds == ((old @book.open).get(id) is some(offer) and now < offer.expires)
-  claim not @book.open.has(id)
-  claim if not (old @book.open).has(id) { identical(self, old self) }
+pub fn Learner.decline(edit self, offer: Offer, now: Moment) fails NotOpen {
+  claim succeeds == ((old @book.open).get(offer.id) is some(own) and now < own.expires)
+  claim not @book.open.has(offer.id)
+  claim if not (old @book.open).has(offer.id) { identical(self, old self) }
   claim every other: Int {
-    other == id or @book.open.get(other) == (old @book.open).get(other)
+    other == offer.id or @book.open.get(other) == (old @book.open).get(other)
   }
 
-  _ = @book.answer(id, false, now)
+  _ = @book.answer(offer, false, now)
 }
 
 // Closes the offers that have expired, and returns the forecast without using an opportunity.

@@ -13,7 +13,7 @@ fn Learner.teach(edit self, yeses: [Size], buyers: Size) {
   for level, count in yeses {
     for buyer in 0..buyers {
       offer = @book.add(level, @ladder.prices[level], start)
-      _ = @book.answer(offer.id, buyer < count, start)
+      _ = @book.answer(offer, buyer < count, start)
     }
   }
 }
@@ -48,13 +48,13 @@ test "the last unit is held until its offer is declined or expires" {
   first = learner.must_offer(start).offer
   expect learner.offer(start + 9m) is none
 
-  learner.decline(first.id, start + 9m)
+  learner.decline(first, start + 9m)
   second = learner.must_offer(start + 9m).offer
   third = learner.must_offer(second.expires).offer
 
   // The unit has gone to the third offer, so even a clock that jumps back can't revive the second.
-  expect learner.accept(second.id, start) fails NotOpen { id: second.id }
-  expect learner.accept(third.id, second.expires) == third.price
+  expect learner.accept(second, start) fails NotOpen { id: second.id }
+  expect learner.accept(third, second.expires) == third.price
   expect learner.offer(start + 24h) is none
   expect learner.forecast(start + 24h).expected_leftover == 0.0
 }
@@ -66,20 +66,20 @@ test "an open offer keeps its price while later ones move away" {
   for _ in 0..60 {
     latest = learner.must_offer(start).offer
     if latest.price < early.price or early.price == 10 {
-      _ = learner.accept(latest.id, start)
+      _ = learner.accept(latest, start)
     } else {
-      learner.decline(latest.id, start)
+      learner.decline(latest, start)
     }
   }
 
   expect latest.price != early.price
-  expect learner.accept(early.id, start + 9m) == early.price
+  expect learner.accept(early, start + 9m) == early.price
 }
 
 test "an offer that expires lowers the curve as a decline does" {
   var ignored = Learner(seats(5, 50)), declined = Learner(seats(5, 50))
   before = ignored.must_offer(start)
-  declined.decline(declined.must_offer(start).offer.id, start)
+  declined.decline(declined.must_offer(start).offer, start)
 
   after = ignored.forecast(start + 10m)
   expect after == declined.forecast(start + 10m)
@@ -104,12 +104,12 @@ test "the largest numbers and times work" {
 
   quote = learner.must_offer(start)
   expect 0.0 <= quote.forecast.expected_leftover <= F64(learner.stock())
-  expect learner.accept(quote.offer.id, start + 1_000_000h) == quote.offer.price
+  expect learner.accept(quote.offer, start + 1_000_000h) == quote.offer.price
 }
 
 test "the stock can change, but not to less than has been promised" {
   var learner = Learner(seats(5, 50))
-  _ = learner.accept(learner.must_offer(start).offer.id, start)
+  _ = learner.accept(learner.must_offer(start).offer, start)
   _ = learner.must_offer(start)
   expect learner.set_stock(1, start) fails StockPromised { promised: 2 }
   expect learner.stock() == 5
@@ -162,19 +162,19 @@ test "an offer that was seen to have expired stays closed when the clock goes ba
     else => learner.set_stock(5, offer.expires)
   }
 
-  expect learner.accept(offer.id, start) fails NotOpen { id: offer.id }
+  expect learner.accept(offer, start) fails NotOpen { id: offer.id }
 }
 
 test "an offer that was refused as too late can't be sold by an answer with an earlier time" {
   var learner = Learner(seats(1, 50))
   offer = learner.must_offer(start).offer
   if each(true, false) {
-    expect learner.accept(offer.id, offer.expires) fails NotOpen { id: offer.id }
+    expect learner.accept(offer, offer.expires) fails NotOpen { id: offer.id }
   } else {
-    expect learner.decline(offer.id, offer.expires) fails NotOpen { id: offer.id }
+    expect learner.decline(offer, offer.expires) fails NotOpen { id: offer.id }
   }
 
-  expect learner.accept(offer.id, offer.expires - 1ms) fails NotOpen { id: offer.id }
+  expect learner.accept(offer, offer.expires - 1ms) fails NotOpen { id: offer.id }
   expect learner.accepted() == 0 and learner.open() == 0
 }
 
@@ -260,7 +260,7 @@ test "one offer that was made while the clock was ahead doesn't hide the silence
   _ = learner.must_offer(start + 24h)
   for buyer in 0..100 {
     offer = learner.must_offer(start).offer
-    if buyer < 20 { _ = learner.accept(offer.id, start) }
+    if buyer < 20 { _ = learner.accept(offer, start) }
   }
 
   // There are 20 yeses, and each of the 80 silent buyers is nine tenths of a no.
@@ -293,7 +293,7 @@ test "no price below leftover_value is offered, though every other is refused" {
     Quote { offer, forecast } = learner.must_offer(start)
     expect offer.price >= learner.leftover_value
     expect forecast.curve[forecast.plan.cheaper].price >= learner.leftover_value
-    learner.decline(offer.id, start)
+    learner.decline(offer, start)
   }
 }
 
@@ -314,7 +314,7 @@ test "once the opportunities have run out, each offer is the one that the foreca
     plan = learner.forecast(now).plan
     offer = learner.must_offer(now).offer
     expect offer.level == plan.cheaper and offer.level == plan.dearer
-    if minute % 3 == 0 { _ = learner.accept(offer.id, now) }
+    if minute % 3 == 0 { _ = learner.accept(offer, now) }
   }
 }
 

@@ -23,9 +23,9 @@ fn run(title: Str, terms: Terms, truth: [F64]) {
     }
 
     if people.chance(truth[quote.offer.level]) {
-      total += learner.accept(quote.offer.id, now)
+      total += learner.accept(quote.offer, now)
     } else {
-      learner.decline(quote.offer.id, now)
+      learner.decline(quote.offer, now)
     }
   }
 

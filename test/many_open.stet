@@ -16,7 +16,7 @@ fn time_per_offer(edit learner: Learner, now: Moment) -> Duration {
     began = Clock.monotonic()
     for _ in 0..100 {
       quote = learner.offer(now) else panic("a unit is free")
-      learner.decline(quote.offer.id, now)
+      learner.decline(quote.offer, now)
     }
 
     best = min(best, (Clock.monotonic() - began) / 100)
@@ -38,13 +38,13 @@ fn main() {
 
   now = start + 10m
   check(learner.offer(now) is none, "there's no offer beyond the stock")
-  learner.decline(open[0].id, now)
+  learner.decline(open[0], now)
   with_many = time_per_offer(edit learner, now)
   Console.print("An offer takes {with_few} with one open, and {with_many} with {stock}")
   check(with_many <= with_few * 4, "open offers don't slow the next one down")
 
   for n in 1..stock by 2 {
-    check(learner.accept(open[n].id, now) == open[n].price, "an open offer keeps its price")
+    check(learner.accept(open[n], now) == open[n].price, "an open offer keeps its price")
   }
 
   _ = learner.forecast(start + 2h)

@@ -40,9 +40,9 @@ fn Market.run(self, stock: Size, opportunities: Size, seed: Int) -> Season {
     if second == opportunities / 2 { halfway = quote.forecast }
 
     if buyers.chance(@chances[quote.offer.level]) {
-      gain += learner.accept(quote.offer.id, now) - @leftover_value
+      gain += learner.accept(quote.offer, now) - @leftover_value
     } else {
-      learner.decline(quote.offer.id, now)
+      learner.decline(quote.offer, now)
     }
   }
 
@@ -117,7 +117,7 @@ test "quick yeses and silent noes don't make a price look sure to sell" {
   for second in 0..200 {
     now = Moment.from_seconds(second)
     quote = learner.offer(now) else panic("there's stock for everyone")
-    if second % 2 == 0 { _ = learner.accept(quote.offer.id, now) }
+    if second % 2 == 0 { _ = learner.accept(quote.offer, now) }
 
     // The answers alone would say 1 at 100 seconds, and 2/3 at 200.
     if second >= 100 { expect 0.5 <= quote.forecast.curve[0].chance <= 0.68 }

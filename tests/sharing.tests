@@ -28,11 +28,11 @@ fn answer(offer: Offer) -> Sale? {
   _ = tasks.sleep(Sim.below(2) * 1ms)
   now = Clock.now()
   if Sim.below(3) == 0 {
-    Seats.decline(offer.id, now) catch _ {}
+    Seats.decline(offer, now) catch _ {}
     return none
   }
 
-  paid = Seats.accept(offer.id, now) catch _ { return none }
+  paid = Seats.accept(offer, now) catch _ { return none }
   Sale { offer, paid, at: now }
 }
 
