@@ -12,11 +12,14 @@ type Step = Int where 1 <= it <= 3
 // The clock can jump either way, by up to twice an offer's lifetime.
 type Jump = Int where -6 <= it <= 6
 
+type Field = id | level | price | made | expires
+
 // An answer names an offer by how many have been made since.
 type Call =
   | offer
   | accept(Few)
   | decline(Few)
+  | answer_altered(Few, Field, Jump)
   | forecast
   | wait(Jump)
   | set_stock(Few)
@@ -32,6 +35,16 @@ fn expire(edit entries: List<Entry>, now: Moment) {
 }
 
 fn promised(entries: [Entry]) -> Int { entries.count(entry => entry.state != :closed) }
+
+fn alter(offer: Offer, field: Field, change: Int) -> Offer {
+  match field {
+    :id => Offer { ..offer, id: offer.id + change }
+    :level => Offer { ..offer, level: (offer.level + change).abs() }
+    :price => Offer { ..offer, price: offer.price + change }
+    :made => Offer { ..offer, made: offer.made + change * 1s }
+    :expires => Offer { ..offer, expires: offer.expires + change * 1s }
+  }
+}
 
 fn check_quote(quote: Quote, entries: [Entry], terms: Terms, now: Moment) {
   // A price's level is the count of different prices below it.
@@ -140,6 +153,15 @@ test "any calls keep the rules" (
           learner.decline(offer, now)
           entry.state = :closed
         }
+      }
+      :answer_altered(back, field, change) => {
+        entry = entries.get(entries.size - 1 - back) else continue
+        altered = alter(entry.offer, field, change)
+
+        // A change of 0 gives a real offer, and another id can too.
+        if entries.any(other => other.offer == altered) { continue }
+        expect learner.accept(altered, now) fails NotOpen { id: altered.id }
+        expect learner.decline(altered, now) fails NotOpen { id: altered.id }
       }
       :forecast => {
         expire(edit entries, now)

@@ -213,14 +213,17 @@ pub fn Learner.offer(edit self, now: Moment) -> Quote? {
 // Records a yes, and returns the price that was offered. If it's too late, the offer closes as a
 // no.
 pub fn Learner.accept(edit self, offer: Offer, now: Moment) -> Int fails NotOpen {
-  claim succeeds == ((old @book.open).get(offer.id) is some(own) and now < own.expires)
+  spec was_open = (old @book.open).get(offer.id) == offer
+
+  claim succeeds == (was_open and now < offer.expires)
 
   // Whatever a buyer is told is final, so no later call can sell this offer.
-  claim not @book.open.has(offer.id)
+  claim if was_open { not @book.open.has(offer.id) } else { identical(self, old self) }
 
-  claim if succeeds { result == (old @book.open)[offer.id].price }
+  // A buyer pays the price that they were shown.
+  claim if succeeds { result == offer.price }
+
   claim @accepted() == old @accepted() + if succeeds { 1 } else { 0 }
-  claim if not (old @book.open).has(offer.id) { identical(self, old self) }
   claim every other: Int {
     other == offer.id or @book.open.get(other) == (old @book.open).get(other)
   }
@@ -230,9 +233,10 @@ pub fn Learner.accept(edit self, offer: Offer, now: Moment) -> Int fails NotOpen
 
 // Records a no, which frees the offer's unit. An offer that's left to expire counts as a no too.
 pub fn Learner.decline(edit self, offer: Offer, now: Moment) fails NotOpen {
-  claim succeeds == ((old @book.open).get(offer.id) is some(own) and now < own.expires)
-  claim not @book.open.has(offer.id)
-  claim if not (old @book.open).has(offer.id) { identical(self, old self) }
+  spec was_open = (old @book.open).get(offer.id) == offer
+
+  claim succeeds == (was_open and now < offer.expires)
+  claim if was_open { not @book.open.has(offer.id) } else { identical(self, old self) }
   claim every other: Int {
     other == offer.id or @book.open.get(other) == (old @book.open).get(other)
   }
