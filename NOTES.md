@@ -1,7 +1,6 @@
 # Notes
 
 ## Open questions about the spec
-- **Should a learner refuse another learner's ids?** Taken as no: each counts from 1. So after a restart, a buyer who was offered 50 can be charged 300 on someone else's offer. The alternative is for `accept` and `decline` to take the whole `Offer`, which callers would have to keep.
 - **Should it be impossible to copy a learner?** Taken as no, so a caller's slip can sell one unit many times. A `unique` Learner would stop that, but couldn't be kept in `shared_state`, where Stet's servers keep such state.
 - **Should the plan and the leftover allow for people who get no offer because every unit is held?** Taken as no, since the terms don't say how fast people come. With 50 units, 400 people, silent refusals and 60 people in each lifetime, it forecasts 2 left over and leaves 14. The alternative is to ask for the time that's left.
 - **Should it learn how long answers take?** Taken as no: an open offer turns into a no evenly over its lifetime. With silent refusals and a lifetime of a day, the estimates after 600 people in ten minutes are about 0.7 too high, and their ranges almost never hold the truth.
@@ -24,6 +23,7 @@
 6. Estimated acceptance never rises with price.
 7. While a unit is free, I get an offer to make.
 8. I never sell at a loss: no price below `leftover_value` is offered or planned, not even on the way to another.
+9. A yes sells only the very offer that it names, at that offer's price. An answer that doesn't match an open offer in every field changes nothing.
 
 ## Other rules
 - Prices may be given in any order, and a repeated one counts once.

@@ -17,7 +17,7 @@ type Tally {
 // What the offers at one level have shown. An open offer is partly a no and partly undecided.
 pub data Evidence { yeses: F64 = 0.0, noes: F64 = 0.0, undecided: F64 = 0.0 }
 
-// The offer has expired or been answered, or it was never made.
+// The offer has expired or been answered, or this learner never made it.
 pub data NotOpen { id: Int }
 
 pub NotOpen is Shown {
@@ -122,13 +122,13 @@ pub fn Book.add(edit self, level: Size, price: Int, now: Moment) -> Offer {
   offer
 }
 
-// Closes an offer with its answer, and returns it. An answer that's too late fails, and closes it
-// as a no, since the next answer might come with an earlier time.
-pub fn Book.answer(edit self, offer: Offer, is_accepted: Bool, now: Moment) -> Offer fails NotOpen {
-  claim succeeds == ((old @open).get(offer.id) is some(own) and now < own.expires)
-  claim not @open.has(offer.id)
-  claim if succeeds { (old @open).get(offer.id) == result }
-  claim if not (old @open).has(offer.id) { identical(self, old self) }
+// Closes an offer with its answer. An answer that's too late fails, and closes it as a no, since
+// the next answer might come with an earlier time.
+pub fn Book.answer(edit self, offer: Offer, is_accepted: Bool, now: Moment) fails NotOpen {
+  spec was_open = (old @open).get(offer.id) == offer
+
+  claim succeeds == (was_open and now < offer.expires)
+  claim if was_open { not @open.has(offer.id) } else { identical(self, old self) }
   claim every other: Int {
     other == offer.id or @open.get(other) == (old @open).get(other)
   }
@@ -136,18 +136,18 @@ pub fn Book.answer(edit self, offer: Offer, is_accepted: Bool, now: Moment) -> O
   claim @accepted == old @accepted + if succeeds and is_accepted { 1 } else { 0 }
   claim @stock == old @stock and @last_id == old @last_id
   claim every level, tally in @tallies {
-    is_yes = succeeds and is_accepted and level == result.level
+    is_yes = succeeds and is_accepted and level == offer.level
     tally.accepted == (old @tallies)[level].accepted + if is_yes { 1 } else { 0 }
   }
 
-  own = @open.get(offer.id) else fail NotOpen { id: offer.id }
-  if own.has_expired(now) {
-    @close(own, false)
+  // Every book counts its ids from 1, so the id alone could be that of another book's offer.
+  if @open.get(offer.id) != offer { fail NotOpen { id: offer.id } }
+  if offer.has_expired(now) {
+    @close(offer, false)
     fail NotOpen { id: offer.id }
   }
 
-  @close(own, is_accepted)
-  own
+  @close(offer, is_accepted)
 }
 
 // Closes the offers whose time is up, which frees their units.

@@ -6,8 +6,8 @@ test "an accepted offer keeps its unit, and a declined one frees it" {
   second = book.add(2, 30, at(0))
   expect book.free() == 0
 
-  expect book.answer(first, true, at(1)).price == 10
-  expect book.answer(second, false, at(1)).price == 30
+  expect book.answer(first, true, at(1)) succeeds
+  expect book.answer(second, false, at(1)) succeeds
   expect book.free() == 1
   expect book.tallies == [Tally { accepted: 1 }, Tally {}, Tally { declined: 1 }]
 }
@@ -15,7 +15,7 @@ test "an accepted offer keeps its unit, and a declined one frees it" {
 test "an offer is answered only once" {
   var book = Book(2, 1, 60s)
   offer = book.add(0, 10, at(0))
-  _ = book.answer(offer, each(true, false), at(1))
+  book.answer(offer, each(true, false), at(1))
   expect book.answer(offer, each(true, false), at(2)) fails NotOpen { id: offer.id }
 }
 
@@ -24,7 +24,7 @@ test "an offer can be accepted up to its expiry, but not at it" {
   late = book.add(0, 10, at(0))
   in_time = book.add(0, 10, at(0))
   expect book.answer(late, true, at(60)) fails NotOpen { id: late.id }
-  expect book.answer(in_time, true, at(60) - 1us) == in_time
+  expect book.answer(in_time, true, at(60) - 1us) succeeds
   expect book.tallies == [Tally { accepted: 1, declined: 1 }]
 }
 
@@ -46,7 +46,7 @@ test "an open offer turns into a no as its time passes, until it's answered" {
   _ = book.add(0, 10, at(130))
   expect book.evidence(at(145)) == [Evidence { noes: 1.0, undecided: 1.0 }]
 
-  _ = book.answer(first, true, at(145))
+  book.answer(first, true, at(145))
   expect book.evidence(at(145)) == [Evidence { yeses: 1.0, noes: 0.25, undecided: 0.75 }]
 }
 

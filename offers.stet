@@ -210,8 +210,8 @@ pub fn Learner.offer(edit self, now: Moment) -> Quote? {
   Quote { offer, forecast: @forecast_from(estimates, now) }
 }
 
-// Records a yes, and returns the price that was offered. If it's too late, the offer closes as a
-// no.
+// Records a yes, and returns the price that was offered. Every field has to match an open offer, or
+// nothing changes. If it matches but it's too late, the offer closes as a no.
 pub fn Learner.accept(edit self, offer: Offer, now: Moment) -> Int fails NotOpen {
   spec was_open = (old @book.open).get(offer.id) == offer
 
@@ -228,7 +228,8 @@ pub fn Learner.accept(edit self, offer: Offer, now: Moment) -> Int fails NotOpen
     other == offer.id or @book.open.get(other) == (old @book.open).get(other)
   }
 
-  @book.answer(offer, true, now).price
+  @book.answer(offer, true, now)
+  offer.price
 }
 
 // Records a no, which frees the offer's unit. An offer that's left to expire counts as a no too.
@@ -241,7 +242,7 @@ pub fn Learner.decline(edit self, offer: Offer, now: Moment) fails NotOpen {
     other == offer.id or @book.open.get(other) == (old @book.open).get(other)
   }
 
-  _ = @book.answer(offer, false, now)
+  @book.answer(offer, false, now)
 }
 
 // Closes the offers that have expired, and returns the forecast without using an opportunity.

@@ -13,7 +13,7 @@ fn Learner.teach(edit self, yeses: [Size], buyers: Size) {
   for level, count in yeses {
     for buyer in 0..buyers {
       offer = @book.add(level, @ladder.prices[level], start)
-      _ = @book.answer(offer, buyer < count, start)
+      @book.answer(offer, buyer < count, start)
     }
   }
 }
