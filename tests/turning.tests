@@ -1,0 +1,64 @@
+// The price follows one choice of target for five offers at most.
+import offers { Learner, Terms }
+
+const start = Moment.epoch()
+const countless = 1_000_000_000_000_000
+
+fn one_to_100(stock: Size, opportunities: Size, seed: Int) -> Learner {
+  prices = List.filled_by(100, n => n + 1)
+  Learner(Terms { prices, stock, opportunities, lifetime: 10m }, seed)
+}
+
+type Reply = yes | no | silence
+
+// Makes this many offers, which all get the same reply, and returns their prices.
+fn next_prices(edit learner: Learner, count: Size, reply: Reply = :silence) -> List<Int> {
+  var prices = List<Int>()
+  for _ in 0..count {
+    offer = learner.offer(start)?.offer else panic("a unit is free")
+    prices.push(offer.price)
+    match reply {
+      :yes => _ = learner.accept(offer, start)
+      :no => learner.decline(offer, start)
+      :silence => {}
+    }
+  }
+
+  prices
+}
+
+test "a falling price turns upward once stock is scarce and everyone says yes" {
+  var learner = one_to_100(100, 100, 2)
+  expect next_prices(edit learner, 4, :no) == [59, 58, 57, 56]
+  learner.set_stock(20, start)
+  learner.set_opportunities(1000)
+
+  // The offer of 58 chose the target, so 54 is the last to follow it.
+  expect next_prices(edit learner, 20, :yes) == [55] + List.filled_by(19, n => 54 + n)
+}
+
+// The latest offer, of 99, chose a target far below. The plan has since gone back to 100.
+fn heading_down(seed: Int) -> Learner {
+  var learner = one_to_100(1000, countless, seed)
+  expect next_prices(edit learner, 1) == [100]
+  learner.set_opportunities(0)
+  expect next_prices(edit learner, 1) == [99]
+  learner.set_opportunities(countless)
+  learner
+}
+
+test "a target is followed for five offers, counting the one that chose it" (seed: Int) {
+  var learner = heading_down(seed)
+  expect next_prices(edit learner, 10) == [98, 97, 96, 95, 96, 97, 98, 99, 100, 100]
+}
+
+test "a call that makes no offer neither counts toward the five nor drops the target" (seed: Int) {
+  var learner = heading_down(seed)
+  expect next_prices(edit learner, 1) == [98]
+
+  learner.set_stock(3, start)
+  for _ in 0..3 { expect learner.offer(start) is none }
+  _ = learner.forecast(start)
+  learner.set_stock(1000, start)
+  expect next_prices(edit learner, 4) == [97, 96, 95, 96]
+}
