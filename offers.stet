@@ -81,6 +81,9 @@ pub type Learner {
   level: Size? = none,
   target: Size? = none,
 
+  // The offers that have been made since that target was chosen, with the one that chose it.
+  offers_on_target: Size = 0,
+
   pub readonly opportunities: Size,
 }
   claim @book.levels() == @ladder.prices.size
@@ -91,6 +94,7 @@ pub type Learner {
     @can_offer(offer.level) and offer.price == @ladder.prices[offer.level]
   }
   claim (@level is none) == (@target is none)
+  claim @offers_on_target <= 5
   claim every pub method {
     @ladder == old @ladder
       and @book.lifetime == old @book.lifetime
@@ -102,6 +106,7 @@ pub type Learner {
     @book.last_id == old @book.last_id
       and @level == old @level
       and @target == old @target
+      and @offers_on_target == old @offers_on_target
       and identical(@rng, old @rng)
   }
   claim every pub method except [offer, set_opportunities] { @opportunities == old @opportunities }
@@ -181,9 +186,17 @@ pub fn Learner.offer(edit self, now: Moment) -> Quote? {
     (quote.offer.level - previous).abs() <= @ladder.max_step
   }
 
-  // The price heads for its target by whole steps, and keeps that target until it gets there.
+  // The price heads for its target by whole steps. It keeps that target until it gets there or has
+  // followed it for five offers, and then the next offer chooses afresh.
+  spec chooses = result is not none and (old @level == old @target or old @offers_on_target == 5)
+
   claim if result is some(quote) { @steps_to_target(old @level, quote.offer.level) }
-  claim if result is none or old @level != old @target { @target == old @target }
+  claim if chooses {
+    @offers_on_target == 1 and any Learner.choose_target returned chosen { @target == chosen }
+  } else {
+    @target == old @target
+      and @offers_on_target == old @offers_on_target + if result is none { 0 } else { 1 }
+  }
 
   claim @opportunities == max(old @opportunities - 1, 0)
   claim @closes_just_the_expired(old self, now)
@@ -201,11 +214,13 @@ pub fn Learner.offer(edit self, now: Moment) -> Quote? {
 
   belief = Belief(@book.evidence(now))
   estimates = belief.estimates()
-  target = @unreached_target() else @choose_target(estimates, belief.draw(edit @rng), now)
+  kept = @unreached_target()
+  target = kept else @choose_target(estimates, belief.draw(edit @rng), now)
   level = @ladder.step_toward(@level else target, target)
   offer = @book.add(level, @ladder.prices[level], now)
   @level = level
   @target = target
+  @offers_on_target = if kept is none { 1 } else { @offers_on_target + 1 }
   @use_opportunity()
   Quote { offer, forecast: @forecast_from(estimates, now) }
 }

@@ -62,3 +62,44 @@ test "a call that makes no offer neither counts toward the five nor drops the ta
   learner.set_stock(1000, start)
   expect next_prices(edit learner, 4) == [97, 96, 95, 96]
 }
+
+type Step = Int where 1 <= it <= 3
+type Call = offer(Reply) | offer_with_no_stock | forecast | turn_plan
+type Calls = List<Call> where it.size <= 40
+
+// With countless opportunities or with none, nothing is left to chance, so a fresh choice of target
+// is the forecast's plan. That's the top price in the first case, and far below it in the second.
+test "each offer steps toward the plan as it was at most four offers ago" (
+  max_step: Step,
+  seed: Int,
+  calls: Calls,
+) {
+  prices = List.filled_by(40, n => n + 1)
+  terms = Terms { prices, stock: 100, opportunities: countless, lifetime: 10m, max_step }
+  var learner = Learner(terms, seed), price = 40, target = 40, followed = 1
+  expect next_prices(edit learner, 1) == [price]
+  learner.set_opportunities(0)
+
+  for call in calls {
+    match call {
+      :offer(reply) => {
+        if price == target or followed == 5 {
+          target = prices[learner.forecast(start).plan.dearer]
+          followed = 0
+        }
+
+        price = target.clamp(price - max_step, price + max_step)
+        followed += 1
+        expect next_prices(edit learner, 1, reply) == [price]
+      }
+      :offer_with_no_stock => {
+        learner.set_stock(learner.open() + learner.accepted(), start)
+        expect learner.offer(start) is none
+        learner.set_stock(100, start)
+      }
+      :forecast => _ = learner.forecast(start)
+      :turn_plan =>
+        learner.set_opportunities(if learner.opportunities == 0 { countless } else { 0 })
+    }
+  }
+}
