@@ -5,7 +5,6 @@
 - **Should the plan and the leftover allow for people who get no offer because every unit is held?** Taken as no, since the terms don't say how fast people come. With 50 units, 400 people, silent refusals and 60 people in each lifetime, it forecasts 2 left over and leaves 14. The alternative is to ask for the time that's left.
 - **Should it learn how long answers take?** Taken as no: an open offer turns into a no evenly over its lifetime. With silent refusals and a lifetime of a day, the estimates after 600 people in ten minutes are about 0.7 too high, and their ranges almost never hold the truth.
 - **Should old answers fade?** Taken as no. If the best price stops selling after 1,000 offers, the next 1,000 can sell nothing.
-- **Should a target be dropped when the plan changes?** Taken as no, so that distant levels get tried. On a ladder of 100 prices with a step of 1, the price can then move away from the plan for 64 offers in a row.
 - **Should exploring have a budget?** Taken as no. On the ladder 1, 10, 10,000, where nobody pays the top price, it's offered to about 950 of the first 1,000 people.
 - **May a mix use levels that aren't neighbors?** Taken as no, as the spec says. Where acceptance is flat over several prices, that can earn a fifth less.
 - **Is the allowed step counted in levels or in money?** Taken as levels of the ladder, so that every price can be reached on an uneven ladder.
@@ -24,6 +23,7 @@
 7. While a unit is free, I get an offer to make.
 8. I never sell at a loss: no price below `leftover_value` is offered or planned, not even on the way to another.
 9. A yes sells only the very offer that it names, at that offer's price. An answer that doesn't match an open offer in every field changes nothing.
+10. The price never follows one choice of target for more than five offers.
 
 ## Other rules
 - Prices may be given in any order, and a repeated one counts once.
@@ -34,5 +34,5 @@
 - An open offer counts as a no by the share of its lifetime that has passed, until it's answered. If the clock goes back to before it was made, that share is 0.
 - A call of `offer` that returns none still uses up an opportunity.
 - When the expected opportunities have run out, offers go on. Each is treated as the last, so there's no more exploring.
-- Once the price has set out for a level that's several steps away, it goes all the way, even if the plan changes meanwhile.
+- Until a target is reached or has had its five offers, nothing drops it, even if the plan changes. Only an offer that's made counts toward the five, and the next choice may be the same target.
 - Chances are fitted on a grid, so an estimate is never above 0.995, and can be off by up to 0.006 however many answers there are, or 0.007 for a chance above 0.96.

@@ -15,6 +15,9 @@ import ./curve { Belief, Estimate }
 import ./ladder { Ladder }
 import ./pacing { Outlook }
 
+// The most offers that follow one choice of target, with the one that chose it.
+const max_offers_on_target = 5
+
 pub type Chance = curve.Chance
 pub type Offer = book.Offer
 pub type NotOpen = book.NotOpen
@@ -214,7 +217,7 @@ pub fn Learner.offer(edit self, now: Moment) -> Quote? {
 
   belief = Belief(@book.evidence(now))
   estimates = belief.estimates()
-  kept = @unreached_target()
+  kept = @kept_target()
   target = kept else @choose_target(estimates, belief.draw(edit @rng), now)
   level = @ladder.step_toward(@level else target, target)
   offer = @book.add(level, @ladder.prices[level], now)
@@ -300,10 +303,11 @@ fn Learner.use_opportunity(edit self) {
   if @opportunities > 0 { @opportunities -= 1 }
 }
 
-// A target is kept until it's reached. If each offer chose anew, the usual choice would keep
-// pulling the price back, and a promising level that's several steps away would never be tried.
-fn Learner.unreached_target(self) -> Size? {
-  if @level == @target { none } else { @target }
+// A target is kept for a few offers. If each offer chose anew, the usual choice would keep pulling
+// the price back, and a promising level that's several steps away would never be tried. If it were
+// always kept until it's reached, the price could move away from the plan for a whole sale.
+fn Learner.kept_target(self) -> Size? {
+  if @level == @target or @offers_on_target >= max_offers_on_target { none } else { @target }
 }
 
 // Plans for a curve that was drawn from the belief (Thompson sampling), so a level is tried for as

@@ -208,7 +208,7 @@ test "the first offer goes straight to the level that's planned" {
   expect learner.next_levels(1) == [7]
 }
 
-test "a price that has set out for a level goes all the way, though the plan changes" {
+test "a price goes all the way to a target that's within five offers, though the plan changes" {
   var learner = taught_on_long_ladder(2)
   expect learner.next_levels(1) == [0]
   learner.set_opportunities(1_000_000)
