@@ -192,6 +192,19 @@ pub fn Book.evidence(self, now: Moment) -> List<Evidence> {
   })
 }
 
+// Returns the evidence that each level would have if every open offer got this answer now.
+pub fn Book.evidence_after(self, is_accepted: Bool) -> List<Evidence> {
+  claim result.size == @levels()
+
+  @tallies.map(tally => {
+    if is_accepted {
+      Evidence { yeses: F64(tally.accepted + tally.open), noes: F64(tally.declined) }
+    } else {
+      Evidence { yeses: F64(tally.accepted), noes: F64(tally.declined + tally.open) }
+    }
+  })
+}
+
 fn Offer.has_expired(self, now: Moment) -> Bool { now >= @expires }
 
 fn Book.close(edit self, offer: Offer, is_accepted: Bool) {

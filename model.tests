@@ -1,7 +1,7 @@
 // Runs generated calls on the package and on a plain list of offers, and checks the spec's rules.
 import ./offers { Forecast, Learner, NotOpen, Offer, Quote, StockPromised, Terms }
 import ./book { Evidence }
-import ./curve { Belief }
+import ./curve { Belief, Estimate }
 import ./pacing { Outlook, best_plan }
 
 type Few = Int where 0 <= it <= 5
@@ -70,6 +70,23 @@ fn evidence_at(price: Int, entries: [Entry], terms: Terms, now: Moment) -> Evide
   }
 }
 
+// Returns the fit that there would be if every open offer ended in this state.
+fn fit_after(
+  ending: State,
+  prices: [Int],
+  entries: [Entry],
+  terms: Terms,
+  now: Moment,
+) -> List<Estimate> {
+  ended = entries.map(entry => if entry.state == :open {
+    Entry { ..entry, state: ending }
+  } else {
+    entry
+  })
+
+  Belief(prices.map(price => evidence_at(price, ended, terms, now))).estimates()
+}
+
 // `terms` has the stock and the opportunities as they are now. The fit, the plan and the leftover
 // each have a slow version in their own tests, so this checks that they're given the right facts.
 fn check_forecast(forecast: Forecast, entries: [Entry], terms: Terms, now: Moment) {
@@ -79,8 +96,20 @@ fn check_forecast(forecast: Forecast, entries: [Entry], terms: Terms, now: Momen
   expect points.all(a => points.all(b => a.price >= b.price or a.chance >= b.chance))
 
   evidence = prices.map(price => evidence_at(price, entries, terms, now))
-  expect points.map(point => (point.low, point.chance, point.high))
-    == Belief(evidence).estimates().map(fit => (fit.low, fit.chance, fit.high))
+  expect points.map(point => point.chance) == Belief(evidence).estimates().map(fit => fit.chance)
+
+  if_no = fit_after(:closed, prices, entries, terms, now)
+  if_yes = fit_after(:accepted, prices, entries, terms, now)
+  for level, point in points {
+    held = [
+      point.chance,
+      if_no[level].low,
+      if_no[level].high,
+      if_yes[level].low,
+      if_yes[level].high,
+    ]
+    expect held.min() == point.low and held.max() == point.high
+  }
 
   unsold = terms.stock - entries.count(entry => entry.state == :accepted)
   outlook = Outlook { unsold, opportunities: terms.opportunities, evidence }

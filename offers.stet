@@ -175,6 +175,7 @@ pub fn Learner.offer(edit self, now: Moment) -> Quote? {
       and offer.made == now
       and offer.expires == now + @book.lifetime
       and @describes_ladder(forecast.curve)
+      and just_holds(forecast.curve, @estimates_after(false), @estimates_after(true))
       and @can_follow(forecast.plan)
   } else {
     @level == old @level
@@ -266,6 +267,7 @@ pub fn Learner.decline(edit self, offer: Offer, now: Moment) fails NotOpen {
 // Closes the offers that have expired, and returns the forecast without using an opportunity.
 pub fn Learner.forecast(edit self, now: Moment) -> Forecast {
   claim @describes_ladder(result.curve) and @can_follow(result.plan)
+  claim just_holds(result.curve, @estimates_after(false), @estimates_after(true))
   claim @closes_just_the_expired(old self, now)
 
   @book.expire(now)
@@ -363,6 +365,11 @@ fn Learner.forecast_from(self, estimates: [Estimate], now: Moment) -> Forecast {
   Forecast { curve: points, plan, expected_leftover: outlook.expected_leftover(chances, plan) }
 }
 
+// Returns the estimates that there would be if every open offer got this answer now.
+fn Learner.estimates_after(self, is_accepted: Bool) -> List<Estimate> {
+  Belief(@book.evidence_after(is_accepted)).estimates()
+}
+
 // The level is on the ladder, and a sale there is no loss.
 spec fn Learner.can_offer(self, level: Int) -> Bool {
   0 <= level < @ladder.prices.size and @ladder.prices[level] >= @leftover_value
@@ -383,6 +390,20 @@ spec fn Learner.describes_ladder(self, points: [Point]) -> Bool {
         if a.price < b.price { a.chance >= b.chance }
       }
     }
+}
+
+// Each point's range is the narrowest that holds its estimate and both of these ranges.
+spec fn just_holds(points: [Point], first: [Estimate], second: [Estimate]) -> Bool {
+  points.size == first.size and points.size == second.size and every level, point in points {
+    (a, b) = (first[level], second[level])
+    point.low <= point.chance <= point.high
+      and point.low <= a.low
+      and a.high <= point.high
+      and point.low <= b.low
+      and b.high <= point.high
+      and (point.low == point.chance or point.low == a.low or point.low == b.low)
+      and (point.high == point.chance or point.high == a.high or point.high == b.high)
+  }
 }
 
 // The level is the target if that's in reach, as any is for the first offer. Otherwise it's a whole
