@@ -24,6 +24,7 @@
 8. I never sell at a loss: no price below `leftover_value` is offered or planned, not even on the way to another.
 9. A yes sells only the very offer that it names, at that offer's price. An answer that doesn't match an open offer in every field changes nothing.
 10. The price never follows one choice of target for more than five offers.
+11. Every range allows for all the open offers being declined, and for all being accepted.
 
 ## Other rules
 - Prices may be given in any order, and a repeated one counts once.

@@ -57,7 +57,8 @@ pub BadTerms is Shown {
   }
 }
 
-// The chance that an offer at this price is accepted, and a range that holds it with 90% belief.
+// The chance that an offer at this price is accepted. The range is the narrowest that holds that
+// estimate, the 90% range if every open offer were declined, and the one if each were accepted.
 pub data Point { price: Int, chance: Chance, low: Chance, high: Chance }
 
 pub data Forecast {
@@ -348,17 +349,19 @@ fn Learner.outlook(self, now: Moment) -> Outlook {
 
 fn Learner.forecast_from(self, estimates: [Estimate], now: Moment) -> Forecast {
   claim result.curve.size == estimates.size
-  claim every level, point in result.curve {
-    point.chance == estimates[level].chance
-      and point.low == estimates[level].low
-      and point.high == estimates[level].high
-  }
+  claim every level, point in result.curve { point.chance == estimates[level].chance }
+  claim just_holds(result.curve, @estimates_after(false), @estimates_after(true))
 
   chances = estimates.map(estimate => estimate.chance)
   outlook = @outlook(now)
   plan = @plan_for(chances, outlook)
+
+  // Nobody can know how the open offers will end, so each range allows for both extremes.
+  (if_declined, if_accepted) = (@estimates_after(false), @estimates_after(true))
   points = List.filled_by(estimates.size, level => {
-    Estimate { chance, low, high } = estimates[level]
+    chance = chances[level]
+    low = min(chance, min(if_declined[level].low, if_accepted[level].low))
+    high = max(chance, max(if_declined[level].high, if_accepted[level].high))
     Point { price: @ladder.prices[level], chance, low, high }
   })
 

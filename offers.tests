@@ -222,11 +222,15 @@ test "each point's range is the middle 90% of the belief, to within a cell" {
   learner.teach([50], 100)
 
   // These are the 5th and 95th percentiles of Beta(50.5, 50.5).
-  for forecast in [learner.forecast(start), learner.must_offer(start).forecast] {
-    point = forecast.curve[0]
-    expect 0.4184 - 0.008 <= point.low <= 0.4184
-    expect 0.5816 <= point.high <= 0.5816 + 0.009
-  }
+  point = learner.forecast(start).curve[0]
+  expect 0.4184 - 0.008 <= point.low <= 0.4184
+  expect 0.5816 <= point.high <= 0.5816 + 0.009
+
+  // A quote's own offer is open, so these are the 5th of Beta(50.5, 51.5) and the 95th of
+  // Beta(51.5, 50.5).
+  quoted = learner.must_offer(start).forecast.curve[0]
+  expect 0.4141 - 0.008 <= quoted.low <= 0.4141
+  expect 0.5859 <= quoted.high <= 0.5859 + 0.009
 }
 
 // Half of the buyers pay 30, and a quarter pay 40. Of the 100 units, 40 are on offer at 30.
