@@ -10,22 +10,29 @@ None.
 4. Every offer is at one of my prices.
 5. Every offer is within the allowed step of the one before it.
 6. Estimated acceptance never rises with price.
-7. While a unit is free, I get an offer to make.
+7. While a unit is free, and the season is open if I gave one, I get an offer to make.
 8. I never sell at a loss: no price below `leftover_value` is offered or planned, not even on the way to another.
 9. A yes sells only the very offer that it names, at that offer's price. An answer that doesn't match an open offer in every field changes nothing.
 10. The price never follows one choice of target for more than five offers.
 11. Every range allows for all the open offers being declined, and for all being accepted.
+12. No offer is made outside the season, or accepted at or after its close.
+13. Without a season, no rule about seasons changes any answer.
 
 ## Other rules
 - Prices may be given in any order, and a repeated one counts once.
-- Terms are refused if they have no prices, no positive lifetime or a step of 0, or if every price is below `leftover_value`.
+- Terms are refused if they have no prices, no positive lifetime or a step of 0, or if every price is below `leftover_value`. A season is refused if it has no periods, if its times don't strictly rise, or if its weights are all 0. The first fault in that order is the one that's reported.
 - The stock is a count and not a budget, even for paid tasks: each offer is for one unit.
 - Offers aren't held back, even when the top price would sell out early.
 - The first offer may be at any level. After that the step is from the latest offer, whatever became of it.
 - An offer can't be accepted at the very moment when it expires, and can't be withdrawn before then.
 - `offer`, `forecast` and `set_stock` close every offer that has expired. An answer that's too late closes just its own, as a no. A closed offer stays closed even if the clock goes back.
-- An open offer counts as a no by the share of its lifetime that has passed, until it's answered, however long other answers have taken. If the clock goes back to before it was made, that share is 0.
-- A call of `offer` that returns none still uses up an opportunity.
-- When the expected opportunities have run out, offers go on. Each is treated as the last, so there's no more exploring.
+- An open offer counts as a no by the share of its own life that has passed, which the close may have cut short, until it's answered, however long other answers have taken. If the clock goes back to before it was made, that share is 0.
+- Without a season, a call of `offer` that returns none still uses up an opportunity.
+- When the expected opportunities have run out, offers go on, and each is treated as the last. Without a season, there's then no more exploring.
 - Until a target is reached or has had its five offers, nothing drops it, even if the plan changes. Only an offer that's made counts toward the five, and the next choice may be the same target.
 - Chances are fitted on a grid, so an estimate is never above 0.995, and can be off by up to 0.006 however many answers there are, or 0.007 for a chance above 0.96.
+- A season is open from its opening until just before its close, also in periods of weight 0. Each call goes by the time that it's given, so an open offer can still be answered if the clock goes back to before the opening.
+- A visitor is any request for an offer in the open season, even when no unit is free. Each request for an offer or a forecast, in the season or outside it, works out the count of opportunities for its own time. A count that ends in exactly a half is rounded up.
+- With a season, an offer is chosen for one more opportunity than the count, and its forecast uses the count.
+- Revising the opportunities in a season starts the visitors again from 0, and gives a guess for the weight after the last request for an offer or a forecast. That's the request that was made last, even if an earlier one had a later time. If no weight comes after it, every later request counts 0 opportunities, whatever its time.
+- With a season, the expected leftover allows for the time that noes hold their units. An answer that's too late is a no that took until its offer's expiry, and an open offer isn't a no for this. Before the opening, the open time that's left is the whole season.
