@@ -1,5 +1,5 @@
 // Runs generated calls on the package and on a plain list of offers, and checks the spec's rules.
-import ./offers { Forecast, Learner, NotOpen, Offer, Quote, StockPromised, Terms }
+import ./offers { Forecast, Learner, NotOpen, Offer, Period, Quote, Season, StockPromised, Terms }
 import ./book { Evidence }
 import ./curve { Belief, Estimate }
 import ./pacing { Outlook, best_plan }
@@ -11,6 +11,10 @@ type Step = Int where 1 <= it <= 3
 
 // The clock can jump either way, by up to twice an offer's lifetime.
 type Jump = Int where -6 <= it <= 6
+
+// A season's opening in seconds, and each period's length and weight.
+type Periods = List<(Step, Few)> where 1 <= it.size <= 4 and it.any(period => period.1 > 0)
+data Calendar { opens: Jump, periods: Periods }
 
 type Field = id | level | price | made | expires
 
@@ -27,6 +31,22 @@ type Call =
 
 type State = open | accepted | closed
 data Entry { offer: Offer, state: State }
+
+fn Calendar.season(self) -> Season {
+  opens = Moment.from_seconds(@opens)
+  var ends = opens, periods = List<Period>()
+  for (length, weight) in @periods {
+    ends += length * 2s
+    periods.push(Period { ends, weight })
+  }
+
+  Season { opens, periods }
+}
+
+fn is_open(terms: Terms, now: Moment) -> Bool {
+  season = terms.season else return true
+  season.opens <= now and season.periods.any(period => now < period.ends)
+}
 
 fn expire(edit entries: List<Entry>, now: Moment) {
   for edit entry in entries {
@@ -128,10 +148,11 @@ test "any calls keep the rules" (
   units: Few,
   buyers: Buyers,
   leftover_value: i8,
+  calendar: Calendar,
   seed: Int,
   calls: List<Call>,
 ) {
-  var terms = Terms {
+  terms = Terms {
     prices: prices.map(price => Int(price)),
     stock: units,
     opportunities: buyers,
@@ -140,6 +161,11 @@ test "any calls keep the rules" (
     leftover_value: min(leftover_value, prices.max() else panic("there's a price")),
   }
 
+  check_calls(terms, seed, calls)
+  check_calls(Terms { ..terms, season: calendar.season() }, seed, calls)
+}
+
+fn check_calls(take terms: Terms, seed: Int, calls: [Call]) {
   var learner = Learner(terms, seed), entries = List<Entry>(), now = Moment.epoch()
   for call in calls {
     match call {
@@ -147,7 +173,7 @@ test "any calls keep the rules" (
         expire(edit entries, now)
         terms.opportunities = max(terms.opportunities - 1, 0)
         made = learner.offer(now)
-        expect (made is not none) == (promised(entries) < terms.stock)
+        expect (made is not none) == (promised(entries) < terms.stock and is_open(terms, now))
         if made is some(quote) {
           check_quote(quote, entries, terms, now)
           entries.push(Entry { offer: quote.offer, state: :open })

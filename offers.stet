@@ -14,6 +14,7 @@ import ./book { Book }
 import ./curve { Belief, Estimate }
 import ./ladder { Ladder }
 import ./pacing { Outlook }
+import ./schedule { Schedule, times_rise }
 
 // The most offers that follow one choice of target, with the one that chose it.
 const max_offers_on_target = 5
@@ -23,6 +24,8 @@ pub type Offer = book.Offer
 pub type NotOpen = book.NotOpen
 pub type StockPromised = book.StockPromised
 pub type Plan = pacing.Plan
+pub type Period = schedule.Period
+pub type Season = schedule.Season
 
 pub data Terms {
   // The ladder, in any order and any unit. To pay a reward of 5, use a price of -5.
@@ -42,9 +45,19 @@ pub data Terms {
 
   // What a unit is worth if it's left over. If a task that's left undone costs you 9, this is -9.
   leftover_value: Int = 0,
+
+  // When the sale opens and closes, and how its traffic is spread over that time.
+  season: Season? = none,
 }
 
-pub type BadTerms = no_prices | no_lifetime | no_step | nothing_to_gain
+pub type BadTerms =
+  | no_prices
+  | no_lifetime
+  | no_step
+  | nothing_to_gain
+  | no_periods
+  | times_not_rising
+  | no_weight
 
 pub BadTerms is Shown {
   fn text(self) -> Text {
@@ -53,6 +66,9 @@ pub BadTerms is Shown {
       :no_lifetime => "an offer's lifetime has to be more than 0"
       :no_step => "max_step has to be at least 1"
       :nothing_to_gain => "every price is below leftover_value, so every sale would be a loss"
+      :no_periods => "a season needs at least one period"
+      :times_not_rising => "each period has to end after the opening and the period before it"
+      :no_weight => "at least one period needs a weight above 0"
     }
   }
 }
@@ -80,6 +96,7 @@ pub type Learner {
   book: Book,
   leftover_value: Int,
   rng: random.Rng,
+  schedule: Schedule?,
 
   // The level of the latest offer, and the level that it was a step toward.
   level: Size? = none,
@@ -103,6 +120,7 @@ pub type Learner {
     @ladder == old @ladder
       and @book.lifetime == old @book.lifetime
       and @leftover_value == old @leftover_value
+      and @season() == old @season()
   }
 
   // Only `offer` makes an offer, moves the price or draws a random number.
@@ -130,7 +148,8 @@ pub fn Learner.new(terms: Terms, seed: Int = 0) -> Learner fails BadTerms {
   claim succeeds
     == (terms.lifetime > 0s
       and terms.max_step >= 1
-      and terms.prices.any(price => price >= terms.leftover_value))
+      and terms.prices.any(price => price >= terms.leftover_value)
+      and if terms.season is some(season) { can_work(season) })
 
   claim if succeeds {
     result.ladder.prices.all(price => terms.prices.has(price))
@@ -138,6 +157,7 @@ pub fn Learner.new(terms: Terms, seed: Int = 0) -> Learner fails BadTerms {
       and result.ladder.max_step == terms.max_step
       and result.book.lifetime == terms.lifetime
       and result.leftover_value == terms.leftover_value
+      and result.season() == terms.season
       and result.opportunities == terms.opportunities
       and result.stock() == terms.stock
       and result.open() == 0
@@ -154,18 +174,25 @@ pub fn Learner.new(terms: Terms, seed: Int = 0) -> Learner fails BadTerms {
   // This is most likely a ladder of incentives whose leftover_value was forgotten.
   if terms.prices.all(price => price < terms.leftover_value) { fail :nothing_to_gain }
 
+  if terms.season is some(season) {
+    if season.periods.is_empty() { fail :no_periods }
+    if not times_rise(season) { fail :times_not_rising }
+    if season.periods.all(period => period.weight == 0) { fail :no_weight }
+  }
+
   ladder = Ladder(terms.prices, terms.max_step)
   Learner {
     book: Book(terms.stock, ladder.prices.size, terms.lifetime),
     ladder,
     leftover_value: terms.leftover_value,
     rng: random.new(seed),
+    schedule: terms.season.map(season => Schedule(season)),
     opportunities: terms.opportunities,
   }
 }
 
-// Makes an offer and holds a unit for it, or returns none if every unit is sold or held. Either
-// way, it uses up one opportunity.
+// Makes an offer and holds a unit for it, or returns none if every unit is sold or held or the
+// season isn't open. Either way, it uses up one opportunity.
 pub fn Learner.offer(edit self, now: Moment) -> Quote? {
   claim if result is some(Quote { offer, forecast }) {
     offer.price == @ladder.prices[offer.level]
@@ -181,8 +208,10 @@ pub fn Learner.offer(edit self, now: Moment) -> Quote? {
   } else {
     @level == old @level
       and @book.last_id == old @book.last_id
-      and @open() + @accepted() == @stock()
+      and (@open() + @accepted() == @stock() or @is_out_of_season(now))
   }
+
+  claim if @is_out_of_season(now) { result is none }
 
   // Nothing is ever offered at a loss, not even on the way to another price.
   claim if result is some(quote) { quote.offer.price >= @leftover_value }
@@ -212,7 +241,7 @@ pub fn Learner.offer(edit self, now: Moment) -> Quote? {
   }
 
   @book.expire(now)
-  if @book.free() == 0 {
+  if @book.free() == 0 or not @is_open(now) {
     @use_opportunity()
     return none
   }
@@ -301,6 +330,9 @@ pub fn Learner.accepted(self) -> Size { @book.accepted }
 // `offer`, `forecast` or `set_stock`.
 pub fn Learner.open(self) -> Size { @book.open.size }
 
+// Without a season, a sale is always open.
+fn Learner.is_open(self, now: Moment) -> Bool { @schedule?.is_open(now) else true }
+
 // More opportunities may come than were expected.
 fn Learner.use_opportunity(edit self) {
   if @opportunities > 0 { @opportunities -= 1 }
@@ -371,6 +403,23 @@ fn Learner.forecast_from(self, estimates: [Estimate], now: Moment) -> Forecast {
 // Returns the estimates that there would be if every open offer got this answer now.
 fn Learner.estimates_after(self, is_accepted: Bool) -> List<Estimate> {
   Belief(@book.evidence_after(is_accepted)).estimates()
+}
+
+spec fn Learner.season(self) -> Season? { @schedule?.season }
+
+// There's a season, and it's before its opening or none of its periods is still to end.
+spec fn Learner.is_out_of_season(self, now: Moment) -> Bool {
+  @season() is some(season)
+    and (now < season.opens or season.periods.all(period => period.ends <= now))
+}
+
+// The season has a period with some weight, and its times strictly rise.
+spec fn can_work(season: Season) -> Bool {
+  season.periods.any(period => period.weight > 0)
+    and season.opens < season.periods[0].ends
+    and every index in 1..season.periods.size {
+      season.periods[index - 1].ends < season.periods[index].ends
+    }
 }
 
 // The level is on the ladder, and a sale there is no loss.
