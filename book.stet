@@ -4,14 +4,23 @@ import sorted { SortedMap }
 // An offer of one unit. It can be accepted before `expires`, but not at that moment.
 pub data Offer { id: Int, level: Size, price: Int, made: Moment, expires: Moment }
 
+// A whole life, in the fixed point that shares of a life are counted in. With floats, each offer
+// would leave a rounding error in a running total long after it had closed. This is fine enough for
+// the longest life, of 2^60 microseconds, and leaves an i128 room for 2^38 open offers.
+const whole_life: i128 = 0x100_0000_0000_0000_0000_0000
+
 // What became of the offers at one level. One that expired counts as declined.
 type Tally {
   accepted: Size = 0,
   declined: Size = 0,
   open: Size = 0,
 
-  // The sum of the times when the open offers were made, in microseconds.
+  // The sum of the times when the open offers with a full lifetime were made, in microseconds.
   made_total: i128 = 0,
+
+  // The open offers that the close cuts short, and the sum of their aging rates.
+  cut_short: Size = 0,
+  rate_total: i128 = 0,
 }
 
 // What the offers at one level have shown. An open offer is partly a no and partly undecided.
@@ -35,6 +44,7 @@ pub StockPromised is Shown {
 
 pub type Book {
   pub readonly lifetime: Duration,
+  pub readonly closes: Moment?,
   pub readonly stock: Size,
   pub readonly accepted: Size = 0,
   pub readonly open: Map<Int, Offer> = Map(),
@@ -42,21 +52,23 @@ pub type Book {
   tallies: List<Tally>,
 
   // The open offers by (made, id), so that finding the oldest or the newest doesn't visit the rest.
-  // All have one lifetime, so they expire in this order too.
+  // All have one lifetime and one close, so they expire in this order too.
   timeline: SortedMap<(Moment, Int), ()> = SortedMap.new(),
 }
   claim @open.size + @accepted <= @stock
   claim every id, offer in @open {
     id == offer.id and id <= @last_id and offer.level < @tallies.size
   }
-  claim every _, offer in @open { offer.expires == offer.made + @lifetime }
+  claim every _, offer in @open {
+    offer.expires == expiry(offer.made, @lifetime, @closes) and is_before(offer.made, @closes)
+  }
   claim @timeline.is_valid()
   claim every id, offer in @open { @timeline.has((offer.made, id)) }
   claim every entry in @timeline.entries() {
     @open.get(entry.key.1) is some(offer) and offer.made == entry.key.0
   }
   claim every method {
-    @tallies.size == old @tallies.size and @lifetime == old @lifetime
+    @tallies.size == old @tallies.size and @lifetime == old @lifetime and @closes == old @closes
   }
 
   // The curve is fitted to the tallies alone, so they have to agree with the offers.
@@ -64,8 +76,20 @@ pub type Book {
     tally.open == @open.values().count(offer => offer.level == level)
   }
   claim every level, tally in @tallies {
-    tally.made_total
-      == @open.values().sum(offer => if offer.level == level { offer.made.micros() } else { 0 })
+    tally.made_total == @open.values().sum(offer => {
+      is_counted = offer.level == level and not offer.is_cut_short(@lifetime, @closes)
+      if is_counted { offer.made.micros() } else { 0 }
+    })
+  }
+  claim every level, tally in @tallies {
+    tally.cut_short == @open.values()
+      .count(offer => offer.level == level and offer.is_cut_short(@lifetime, @closes))
+  }
+  claim every level, tally in @tallies {
+    tally.rate_total == @open.values().sum(offer => {
+      is_counted = offer.level == level and offer.is_cut_short(@lifetime, @closes)
+      if is_counted { offer.aging_rate() } else { 0 }
+    })
   }
   claim @tallies.sum(tally => tally.accepted) == @accepted
 
@@ -77,10 +101,10 @@ pub type Book {
     every level, tally in @tallies { tally.accepted == (old @tallies)[level].accepted }
   }
 
-pub fn Book.new(stock: Size, levels: Size, lifetime: Duration) -> Book {
+pub fn Book.new(stock: Size, levels: Size, lifetime: Duration, closes: Moment? = none) -> Book {
   claim every tally in result.tallies { tally.offers() == 0 }
 
-  Book { lifetime, stock, tallies: List.filled(levels, Tally {}) }
+  Book { lifetime, closes, stock, tallies: List.filled(levels, Tally {}) }
 }
 
 pub fn Book.levels(self) -> Size { @tallies.size }
@@ -99,9 +123,10 @@ pub fn Book.set_stock(edit self, stock: Size) fails StockPromised {
 
 // Holds a unit for a new offer.
 pub fn Book.add(edit self, level: Size, price: Int, now: Moment) -> Offer {
-  require @free() > 0, level < @levels()
+  require @free() > 0, level < @levels(), is_before(now, @closes)
 
-  claim result == Offer { id: @last_id, level, price, made: now, expires: now + @lifetime }
+  claim result
+    == Offer { id: @last_id, level, price, made: now, expires: expiry(now, @lifetime, @closes) }
   claim @last_id == old @last_id + 1
   claim @open.get(result.id) == result
   claim every other: Int {
@@ -114,11 +139,10 @@ pub fn Book.add(edit self, level: Size, price: Int, now: Moment) -> Offer {
   }
 
   @last_id += 1
-  offer = Offer { id: @last_id, level, price, made: now, expires: now + @lifetime }
+  offer = Offer { id: @last_id, level, price, made: now, expires: expiry(now, @lifetime, @closes) }
   @open[offer.id] = offer
   _ = @timeline.put((offer.made, offer.id), ())
-  @tallies[level].open += 1
-  @tallies[level].made_total += now.micros()
+  @tallies[level].add_open(offer, offer.is_cut_short(@lifetime, @closes))
   offer
 }
 
@@ -168,22 +192,21 @@ pub fn Book.expire(edit self, now: Moment) {
 
 // Returns each level's evidence. A yes often comes at once and a no only by expiry, so the answers
 // alone would make every price look too good. An open offer therefore counts as a no by the share
-// of its lifetime that has passed.
+// of its own life that has passed.
 pub fn Book.evidence(self, now: Moment) -> List<Evidence> {
   claim result.size == @levels()
 
-  var waited = @tallies.map(tally => i128(tally.open) * now.micros() - tally.made_total)
-
   // If the clock has gone back, some offers were made after `now`. They haven't waited at all, so
-  // this takes their negative waits out of the sums.
+  // this takes them out of the sums.
+  var waiting = copy @tallies
   for entry in @timeline.iter().greater_than((now, Int.max_value())) {
     offer = @open.get(entry.key.1) else panic("only open offers are on the timeline")
-    waited[offer.level] += (offer.made - now).micros()
+    waiting[offer.level].remove_open(offer, offer.is_cut_short(@lifetime, @closes))
   }
 
   List.filled_by(@tallies.size, level => {
     tally = @tallies[level]
-    silent = min(F64(waited[level]) / F64(@lifetime.micros()), F64(tally.open))
+    silent = min(waiting[level].lives_passed(now, @lifetime, @closes), F64(tally.open))
     Evidence {
       yeses: F64(tally.accepted),
       noes: F64(tally.declined) + silent,
@@ -205,7 +228,58 @@ pub fn Book.evidence_after(self, is_accepted: Bool) -> List<Evidence> {
   })
 }
 
+fn is_before(now: Moment, closes: Moment?) -> Bool {
+  if closes is some(end) { now < end } else { true }
+}
+
+fn expiry(made: Moment, lifetime: Duration, closes: Moment?) -> Moment {
+  if closes is some(end) { min(made + lifetime, end) } else { made + lifetime }
+}
+
 fn Offer.has_expired(self, now: Moment) -> Bool { now >= @expires }
+
+fn Offer.is_cut_short(self, lifetime: Duration, closes: Moment?) -> Bool {
+  closes is some(end) and end - @made < lifetime
+}
+
+// The share of its life that passes in each microsecond, out of `whole_life`. It's rounded up, so
+// that an offer that has just been made counts as exactly none of a no.
+fn Offer.aging_rate(self) -> i128 {
+  life = (@expires - @made).micros()
+  (whole_life + life - 1) / life
+}
+
+fn Tally.add_open(edit self, offer: Offer, is_cut_short: Bool) {
+  @open += 1
+  if is_cut_short {
+    @cut_short += 1
+    @rate_total += offer.aging_rate()
+  } else {
+    @made_total += offer.made.micros()
+  }
+}
+
+fn Tally.remove_open(edit self, offer: Offer, is_cut_short: Bool) {
+  @open -= 1
+  if is_cut_short {
+    @cut_short -= 1
+    @rate_total -= offer.aging_rate()
+  } else {
+    @made_total -= offer.made.micros()
+  }
+}
+
+// Adds up the share of each open offer's life that has passed. None may have been made after `now`.
+fn Tally.lives_passed(self, now: Moment, lifetime: Duration, closes: Moment?) -> F64 {
+  waited = i128(@open - @cut_short) * now.micros() - @made_total
+  of_full_lives = F64(waited) / F64(lifetime.micros())
+  end = closes else return of_full_lives
+
+  // Those that are cut short all have the same time left, so one product gives what's left of all
+  // their lives.
+  left = @rate_total * max(end - now, 0s).micros()
+  of_full_lives + F64(max(whole_life * @cut_short - left, 0)) / F64(whole_life)
+}
 
 fn Book.close(edit self, offer: Offer, is_accepted: Bool) {
   proved require @open.get(offer.id) == offer
@@ -214,8 +288,7 @@ fn Book.close(edit self, offer: Offer, is_accepted: Bool) {
   _ = @timeline.remove((offer.made, offer.id))
 
   edit tally = @tallies[offer.level]
-  tally.open -= 1
-  tally.made_total -= offer.made.micros()
+  tally.remove_open(offer, offer.is_cut_short(@lifetime, @closes))
   if is_accepted {
     tally.accepted += 1
     @accepted += 1

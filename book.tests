@@ -80,3 +80,49 @@ test "each open offer is as much evidence among others as it is alone" (
     expect seen.undecided.is_near(undecided[level], undecided[level] * 1e-9)
   }
 }
+
+test "offers that the close cuts short each count by the share of their own life" {
+  var book = Book(90, 1, 30s, at(100))
+  for made in [65, 80, 88] {
+    for _ in 0..30 { _ = book.add(0, 10, at(made)) }
+  }
+
+  expect book.evidence(at(90)) == [Evidence { noes: 25.0 + 15.0 + 5.0, undecided: 45.0 }]
+  expect book.evidence(at(80)) == [Evidence { noes: 15.0, undecided: 75.0 }]
+  expect book.evidence(at(each(65, -9_000_000_000))) == [Evidence { undecided: 90.0 }]
+  expect book.evidence(at(each(100, 9_000_000_000))) == [Evidence { noes: 90.0 }]
+}
+
+test "offers with the shortest life leave no trace on one with the longest" {
+  closes = at(500_000_000_000)
+  var book = Book(2, 1, Duration.from_seconds(Int.max_value()), closes)
+  _ = book.add(0, 10, at(-500_000_000_000))
+  for life in 1..100 {
+    book.answer(book.add(0, 10, closes - life * 1us), false, at(0))
+  }
+
+  expect book.evidence(at(0))[0].undecided.is_near(0.5, 1e-8)
+}
+
+// The times are in any order, and the close cuts short each offer that's made after 28 seconds.
+test "the open offers count as the sum of the shares of their lives that have passed" (
+  offers: List<(Level, i8, Bool)>,
+  now: i8,
+) {
+  var book = Book(offers.size, 3, 100s, at(128))
+  made = offers.map(((level, second, _)) => book.add(level, 10, at(second)))
+  for index, offer in made {
+    if offers[index].2 { book.answer(offer, true, offer.made) }
+  }
+
+  book.expire(at(now))
+  for level, seen in book.evidence(at(now)) {
+    open = book.open.values().filter(offer => offer.level == level)
+    passed = open.sum(offer => {
+      max(at(now) - offer.made, 0s).float_seconds() / (offer.expires - offer.made).float_seconds()
+    })
+
+    expect seen.noes.is_near(F64(book.tallies[level].declined) + passed, 1e-9)
+    expect seen.undecided.is_near(F64(open.size) - passed, 1e-9)
+  }
+}

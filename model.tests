@@ -43,6 +43,8 @@ fn Calendar.season(self) -> Season {
   Season { opens, periods }
 }
 
+fn close(terms: Terms) -> Moment? { terms.season?.periods.last()?.ends }
+
 fn is_open(terms: Terms, now: Moment) -> Bool {
   season = terms.season else return true
   season.opens <= now and season.periods.any(period => now < period.ends)
@@ -71,18 +73,25 @@ fn check_quote(quote: Quote, entries: [Entry], terms: Terms, now: Moment) {
   level = Set.of(terms.prices.filter(price => price < quote.offer.price)).size
   expect terms.prices.has(quote.offer.price) and quote.offer.level == level
   expect quote.offer.price >= terms.leftover_value
-  expect quote.offer.made == now and quote.offer.expires == now + terms.lifetime
+  expect quote.offer.made == now
+  expect quote.offer.expires == min(now + terms.lifetime, close(terms) else now + terms.lifetime)
   expect entries.all(entry => entry.offer.id != quote.offer.id)
   if entries.last() is some(previous) {
     expect (level - previous.offer.level).abs() <= terms.max_step
   }
 }
 
-fn evidence_at(price: Int, entries: [Entry], terms: Terms, now: Moment) -> Evidence {
+fn evidence_at(price: Int, entries: [Entry], now: Moment) -> Evidence {
   here = entries.filter(entry => entry.offer.price == price)
   open = here.filter(entry => entry.state == :open)
-  waited = open.sum(entry => max(now - entry.offer.made, 0s).float_seconds())
-  silent = waited / terms.lifetime.float_seconds()
+
+  // The waits of equally long lives are added up first, so that the sum is rounded as the book's
+  // is.
+  silent = [1s, 2s, 3s].sum(life => {
+    alike = open.filter(entry => entry.offer.expires - entry.offer.made == life)
+    alike.sum(entry => max(now - entry.offer.made, 0s).float_seconds()) / life.float_seconds()
+  })
+
   Evidence {
     yeses: F64(here.count(entry => entry.state == :accepted)),
     noes: F64(here.count(entry => entry.state == :closed)) + silent,
@@ -91,20 +100,14 @@ fn evidence_at(price: Int, entries: [Entry], terms: Terms, now: Moment) -> Evide
 }
 
 // Returns the fit that there would be if every open offer ended in this state.
-fn fit_after(
-  ending: State,
-  prices: [Int],
-  entries: [Entry],
-  terms: Terms,
-  now: Moment,
-) -> List<Estimate> {
+fn fit_after(ending: State, prices: [Int], entries: [Entry], now: Moment) -> List<Estimate> {
   ended = entries.map(entry => if entry.state == :open {
     Entry { ..entry, state: ending }
   } else {
     entry
   })
 
-  Belief(prices.map(price => evidence_at(price, ended, terms, now))).estimates()
+  Belief(prices.map(price => evidence_at(price, ended, now))).estimates()
 }
 
 // `terms` has the stock and the opportunities as they are now. The fit, the plan and the leftover
@@ -115,11 +118,11 @@ fn check_forecast(forecast: Forecast, entries: [Entry], terms: Terms, now: Momen
   expect points.map(point => point.price) == prices
   expect points.all(a => points.all(b => a.price >= b.price or a.chance >= b.chance))
 
-  evidence = prices.map(price => evidence_at(price, entries, terms, now))
+  evidence = prices.map(price => evidence_at(price, entries, now))
   expect points.map(point => point.chance) == Belief(evidence).estimates().map(fit => fit.chance)
 
-  if_no = fit_after(:closed, prices, entries, terms, now)
-  if_yes = fit_after(:accepted, prices, entries, terms, now)
+  if_no = fit_after(:closed, prices, entries, now)
+  if_yes = fit_after(:accepted, prices, entries, now)
   for level, point in points {
     held = [
       point.chance,

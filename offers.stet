@@ -37,7 +37,7 @@ pub data Terms {
   // How many more times you expect to call `offer`.
   opportunities: Size,
 
-  // How long an offer stays open if it isn't answered.
+  // How long an offer stays open if it isn't answered, unless the season closes first.
   lifetime: Duration,
 
   // How many levels of the ladder an offer may be from the one before it.
@@ -108,6 +108,7 @@ pub type Learner {
   pub readonly opportunities: Size,
 }
   claim @book.levels() == @ladder.prices.size
+  claim @book.closes == @schedule?.closes()
   claim @can_offer(@ladder.prices.size - 1)
   claim if @level is some(level) { @can_offer(level) }
   claim if @target is some(target) { @can_offer(target) }
@@ -181,12 +182,13 @@ pub fn Learner.new(terms: Terms, seed: Int = 0) -> Learner fails BadTerms {
   }
 
   ladder = Ladder(terms.prices, terms.max_step)
+  schedule = terms.season.map(season => Schedule(season))
   Learner {
-    book: Book(terms.stock, ladder.prices.size, terms.lifetime),
+    book: Book(terms.stock, ladder.prices.size, terms.lifetime, schedule?.closes()),
     ladder,
     leftover_value: terms.leftover_value,
     rng: random.new(seed),
-    schedule: terms.season.map(season => Schedule(season)),
+    schedule,
     opportunities: terms.opportunities,
   }
 }
@@ -201,7 +203,7 @@ pub fn Learner.offer(edit self, now: Moment) -> Quote? {
       and offer.id == @book.last_id
       and @book.open.get(offer.id) == offer
       and offer.made == now
-      and offer.expires == now + @book.lifetime
+      and offer.expires == min(now + @book.lifetime, @close() else now + @book.lifetime)
       and @describes_ladder(forecast.curve)
       and just_holds(forecast.curve, @estimates_after(false), @estimates_after(true))
       and @can_follow(forecast.plan)
@@ -271,6 +273,11 @@ pub fn Learner.accept(edit self, offer: Offer, now: Moment) -> Int fails NotOpen
 
   // A buyer pays the price that they were shown.
   claim if succeeds { result == offer.price }
+
+  // Nothing is sold at or after the close.
+  claim if succeeds and @season() is some(season) {
+    season.periods.any(period => now < period.ends)
+  }
 
   claim @accepted() == old @accepted() + if succeeds { 1 } else { 0 }
   claim every other: Int {
@@ -406,6 +413,8 @@ fn Learner.estimates_after(self, is_accepted: Bool) -> List<Estimate> {
 }
 
 spec fn Learner.season(self) -> Season? { @schedule?.season }
+
+spec fn Learner.close(self) -> Moment? { @season()?.periods.last()?.ends }
 
 // There's a season, and it's before its opening or none of its periods is still to end.
 spec fn Learner.is_out_of_season(self, now: Moment) -> Bool {

@@ -1,5 +1,5 @@
 // A sale with an opening and a close. Times are in minutes.
-import offers { BadTerms, Learner, Offer, Period, Season, Terms }
+import offers { BadTerms, Learner, NotOpen, Offer, Period, Season, Terms }
 
 fn at(minutes: Int) -> Moment { Moment.epoch() + minutes * 1m }
 
@@ -56,5 +56,29 @@ test "a request outside the season closes the offers that have expired, for good
   offer = must_offer(edit learner, at(0))
   expect learner.offer(at(200)) is none
   expect learner.open() == 0
-  expect learner.accept(offer, at(1)) fails _
+  expect learner.accept(offer, at(1)) fails NotOpen { id: offer.id }
+}
+
+test "an offer expires after its lifetime or at the close, whichever is first" {
+  var learner = Learner(Terms { ..usual, stock: 5, season: season(10, [(100, 1)]) })
+  expect learner.offer(at(9)) is none
+  expect must_offer(edit learner, at(10)).expires == at(20)
+
+  first = must_offer(edit learner, at(95))
+  second = must_offer(edit learner, at(95))
+  expect first.expires == at(100) and second.expires == at(100)
+  expect learner.accept(first, at(100) - 1us) == 50
+  expect learner.accept(second, at(100)) fails NotOpen { id: second.id }
+  expect learner.offer(at(100)) is none
+}
+
+test "a silent offer near the close turns into a no sooner" {
+  var learner = Learner(Terms { ..usual, lifetime: 30m })
+  for _ in 0..10 { _ = learner.accept(must_offer(edit learner, at(0)), at(0)) }
+  for minute in [65, 80, 88] {
+    for _ in 0..30 { _ = must_offer(edit learner, at(minute)) }
+  }
+
+  point = learner.forecast(at(90)).curve[0]
+  expect [point.chance, point.low, point.high].map(x => x.to_fixed(2)) == ["0.19", "0.06", "1.00"]
 }
