@@ -50,6 +50,35 @@ fn is_open(terms: Terms, now: Moment) -> Bool {
   season.opens <= now and season.periods.any(period => now < period.ends)
 }
 
+// What's happened since the opportunities were last given.
+data Guess { count: Int, since: Moment? = none, visitors: Int = 0 }
+
+// The weight of the second that starts at this time, in twelfths. Each period lasts 2, 4 or 6.
+fn weight_at(season: Season, second: Moment) -> Int {
+  var starts = season.opens
+  for period in season.periods {
+    if starts <= second < period.ends {
+      return period.weight * 12 / (period.ends - starts).seconds()
+    }
+
+    starts = period.ends
+  }
+
+  0
+}
+
+fn Guess.count_at(self, season: Season, now: Moment) -> Int {
+  seconds = List.filled_by(24, n => season.opens + n * 1s)
+  covered = seconds.filter(second => second >= (@since else season.opens))
+  total = covered.sum(second => weight_at(season, second))
+  passed = covered.filter(second => second < now).sum(second => weight_at(season, second))
+  s = if total == 0 { 1.0 } else { F64(passed) / F64(total) }
+
+  // The nudge rounds up a half that the floats have left just short.
+  exact = (F64(@visitors) + F64(@count) / 10.0) * (1.0 - s) / (s + 0.1)
+  (exact + 1e-9).round().to_int() else panic("it's small")
+}
+
 fn expire(edit entries: List<Entry>, now: Moment) {
   for edit entry in entries {
     if entry.state == :open and entry.offer.expires <= now { entry.state = :closed }
@@ -170,11 +199,18 @@ test "any calls keep the rules" (
 
 fn check_calls(take terms: Terms, seed: Int, calls: [Call]) {
   var learner = Learner(terms, seed), entries = List<Entry>(), now = Moment.epoch()
+  var guess = Guess { count: terms.opportunities }, last_request: Moment? = none
   for call in calls {
+    if call is :offer | :forecast and terms.season is some(season) {
+      if call is :offer and is_open(terms, now) { guess.visitors += 1 }
+      terms.opportunities = guess.count_at(season, now)
+      last_request = now
+    }
+
     match call {
       :offer => {
         expire(edit entries, now)
-        terms.opportunities = max(terms.opportunities - 1, 0)
+        if terms.season is none { terms.opportunities = max(terms.opportunities - 1, 0) }
         made = learner.offer(now)
         expect (made is not none) == (promised(entries) < terms.stock and is_open(terms, now))
         if made is some(quote) {
@@ -239,6 +275,7 @@ fn check_calls(take terms: Terms, seed: Int, calls: [Call]) {
       :set_opportunities(count) => {
         learner.set_opportunities(count)
         terms.opportunities = count
+        guess = Guess { count, since: last_request }
       }
     }
 

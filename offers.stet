@@ -15,11 +15,13 @@ import ./curve { Belief, Estimate }
 import ./ladder { Ladder }
 import ./pacing { Outlook }
 import ./schedule { Schedule, times_rise }
+import ./traffic { Traffic }
 
 // The most offers that follow one choice of target, with the one that chose it.
 const max_offers_on_target = 5
 
 pub type Chance = curve.Chance
+pub type Count = traffic.Count
 pub type Offer = book.Offer
 pub type NotOpen = book.NotOpen
 pub type StockPromised = book.StockPromised
@@ -34,7 +36,7 @@ pub data Terms {
   // How many offers can be accepted in all.
   stock: Size,
 
-  // How many more times you expect to call `offer`.
+  // How many more times you expect to call `offer`. With a season, it's a guess for all of it.
   opportunities: Size,
 
   // How long an offer stays open if it isn't answered, unless the season closes first.
@@ -96,7 +98,7 @@ pub type Learner {
   book: Book,
   leftover_value: Int,
   rng: random.Rng,
-  schedule: Schedule?,
+  traffic: Traffic?,
 
   // The level of the latest offer, and the level that it was a step toward.
   level: Size? = none,
@@ -105,10 +107,11 @@ pub type Learner {
   // The offers that have been made since that target was chosen, with the one that chose it.
   offers_on_target: Size = 0,
 
-  pub readonly opportunities: Size,
+  // With a season, each request for an offer or a forecast works this out afresh.
+  pub readonly opportunities: Count,
 }
   claim @book.levels() == @ladder.prices.size
-  claim @book.closes == @schedule?.closes()
+  claim @book.closes == @traffic?.schedule.closes()
   claim @can_offer(@ladder.prices.size - 1)
   claim if @level is some(level) { @can_offer(level) }
   claim if @target is some(target) { @can_offer(target) }
@@ -132,7 +135,9 @@ pub type Learner {
       and @offers_on_target == old @offers_on_target
       and identical(@rng, old @rng)
   }
-  claim every pub method except [offer, set_opportunities] { @opportunities == old @opportunities }
+  claim every pub method except [offer, forecast, set_opportunities] {
+    @opportunities == old @opportunities and identical(@traffic, old @traffic)
+  }
   claim every pub method except [accept] { @accepted() == old @accepted() }
   claim every pub method except [set_stock] { @stock() == old @stock() }
 
@@ -182,19 +187,19 @@ pub fn Learner.new(terms: Terms, seed: Int = 0) -> Learner fails BadTerms {
   }
 
   ladder = Ladder(terms.prices, terms.max_step)
-  schedule = terms.season.map(season => Schedule(season))
+  traffic = terms.season.map(season => Traffic(Schedule(season), terms.opportunities))
   Learner {
-    book: Book(terms.stock, ladder.prices.size, terms.lifetime, schedule?.closes()),
+    book: Book(terms.stock, ladder.prices.size, terms.lifetime, traffic?.schedule.closes()),
     ladder,
     leftover_value: terms.leftover_value,
     rng: random.new(seed),
-    schedule,
+    traffic,
     opportunities: terms.opportunities,
   }
 }
 
 // Makes an offer and holds a unit for it, or returns none if every unit is sold or held or the
-// season isn't open. Either way, it uses up one opportunity.
+// season isn't open. Either way, it uses up one opportunity, or with a season, counts them afresh.
 pub fn Learner.offer(edit self, now: Moment) -> Quote? {
   claim if result is some(Quote { offer, forecast }) {
     offer.price == @ladder.prices[offer.level]
@@ -234,7 +239,7 @@ pub fn Learner.offer(edit self, now: Moment) -> Quote? {
       and @offers_on_target == old @offers_on_target + if result is none { 0 } else { 1 }
   }
 
-  claim @opportunities == max(old @opportunities - 1, 0)
+  claim if @season() is none { @opportunities == max(old @opportunities - 1, 0) }
   claim @closes_just_the_expired(old self, now)
 
   // Only an offer that's still running keeps a unit from the next buyer.
@@ -243,6 +248,9 @@ pub fn Learner.offer(edit self, now: Moment) -> Quote? {
   }
 
   @book.expire(now)
+
+  // The count leaves out this visitor, whose own opportunity is used up below.
+  if edit @traffic is some(traffic) { @opportunities = traffic.visit(now) + 1 }
   if @book.free() == 0 or not @is_open(now) {
     @use_opportunity()
     return none
@@ -306,16 +314,20 @@ pub fn Learner.forecast(edit self, now: Moment) -> Forecast {
   claim @describes_ladder(result.curve) and @can_follow(result.plan)
   claim just_holds(result.curve, @estimates_after(false), @estimates_after(true))
   claim @closes_just_the_expired(old self, now)
+  claim if @season() is none { @opportunities == old @opportunities }
 
   @book.expire(now)
+  if edit @traffic is some(traffic) { @opportunities = traffic.look(now) }
   @forecast_from(Belief(@book.evidence(now)).estimates(), now)
 }
 
-// Changes how many more times you expect to call `offer`.
+// Changes how many more times you expect to call `offer`. With a season, it's a fresh guess for the
+// time after the last `offer` or `forecast`, and the visitors so far are forgotten.
 pub fn Learner.set_opportunities(edit self, opportunities: Size) {
   claim @opportunities == opportunities and identical(@book, old @book)
 
   @opportunities = opportunities
+  if edit @traffic is some(traffic) { traffic.revise(opportunities) }
 }
 
 // Changes the stock, which includes the units that have been sold. What's been learned is kept.
@@ -338,7 +350,7 @@ pub fn Learner.accepted(self) -> Size { @book.accepted }
 pub fn Learner.open(self) -> Size { @book.open.size }
 
 // Without a season, a sale is always open.
-fn Learner.is_open(self, now: Moment) -> Bool { @schedule?.is_open(now) else true }
+fn Learner.is_open(self, now: Moment) -> Bool { @traffic?.schedule.is_open(now) else true }
 
 // More opportunities may come than were expected.
 fn Learner.use_opportunity(edit self) {
@@ -412,7 +424,7 @@ fn Learner.estimates_after(self, is_accepted: Bool) -> List<Estimate> {
   Belief(@book.evidence_after(is_accepted)).estimates()
 }
 
-spec fn Learner.season(self) -> Season? { @schedule?.season }
+spec fn Learner.season(self) -> Season? { @traffic?.schedule.season }
 
 spec fn Learner.close(self) -> Moment? { @season()?.periods.last()?.ends }
 

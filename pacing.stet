@@ -2,6 +2,7 @@
 import math { tau }
 import ./book { Evidence }
 import ./curve { Chance }
+import ./traffic { Count }
 
 // Offer the level `cheaper` with the chance `cheaper_share`, and otherwise `dearer`. They're either
 // neighbors or the same level.
@@ -16,7 +17,7 @@ fn Plan.average(self, value: fn(Size) -> F64) -> F64 {
 }
 
 // What's left to sell, and to whom. The unsold units include those that open offers hold.
-pub data Outlook { unsold: Size, opportunities: Size, evidence: List<Evidence> }
+pub data Outlook { unsold: Size, opportunities: Count, evidence: List<Evidence> }
 
 // Returns the sales for each opportunity that would just use up the stock. An open offer counts for
 // the part of a unit that it's likely to take.

@@ -23,6 +23,21 @@ fn must_offer(edit learner: Learner, now: Moment) -> Offer {
   learner.offer(now)?.offer else panic("the season is open and a unit is free")
 }
 
+// What the count reads after a forecast at each of these times in turn.
+fn counts_at(edit learner: Learner, minutes: [Int]) -> List<Int> {
+  var counts = List<Int>()
+  for minute in minutes {
+    _ = learner.forecast(at(minute))
+    counts.push(learner.opportunities)
+  }
+
+  counts
+}
+
+fn visit(edit learner: Learner, visitors: Size, minute: Int) {
+  for _ in 0..visitors { _ = learner.offer(at(minute)) }
+}
+
 test "a season that can't work is refused, and each fault has its own message" {
   expect Learner(Terms { ..usual, season: season(0, []) }) fails :no_periods
   expect Learner(Terms { ..usual, season: season(10, [(each(10, 9), 1)]) }) fails :times_not_rising
@@ -62,6 +77,7 @@ test "a request outside the season closes the offers that have expired, for good
 test "an offer expires after its lifetime or at the close, whichever is first" {
   var learner = Learner(Terms { ..usual, stock: 5, season: season(10, [(100, 1)]) })
   expect learner.offer(at(9)) is none
+  expect learner.opportunities == 1000
   expect must_offer(edit learner, at(10)).expires == at(20)
 
   first = must_offer(edit learner, at(95))
@@ -70,6 +86,8 @@ test "an offer expires after its lifetime or at the close, whichever is first" {
   expect learner.accept(first, at(100) - 1us) == 50
   expect learner.accept(second, at(100)) fails NotOpen { id: second.id }
   expect learner.offer(at(100)) is none
+  expect learner.opportunities == 0
+  expect learner.forecast(at(100)).expected_leftover == 4.0
 }
 
 test "a silent offer near the close turns into a no sooner" {
@@ -81,4 +99,82 @@ test "a silent offer near the close turns into a no sooner" {
 
   point = learner.forecast(at(90)).curve[0]
   expect [point.chance, point.low, point.high].map(x => x.to_fixed(2)) == ["0.19", "0.06", "1.00"]
+}
+
+test "the count follows the visitors and the clock, even backward" {
+  var learner = Learner(usual)
+  expect learner.opportunities == 1000 and counts_at(edit learner, [0]) == [1000]
+  visit(edit learner, 50, 10)
+  expect learner.opportunities == 675
+  expect counts_at(edit learner, [10, 50, 10, 100]) == [675, 125, 675, 0]
+}
+
+test "a revised guess is for the time after the last request" {
+  var learner = Learner(usual)
+  visit(edit learner, 50, 10)
+  expect counts_at(edit learner, [10, 50]) == [675, 125]
+
+  learner.set_opportunities(300)
+  expect learner.opportunities == 300 and counts_at(edit learner, [50]) == [300]
+  visit(edit learner, 60, 75)
+  expect counts_at(edit learner, [75, 20]) == [75, 900]
+
+  // The last request is now the one at 20, though others had later times.
+  learner.set_opportunities(1200)
+  expect counts_at(edit learner, [20, 60]) == [1200, 100]
+}
+
+test "a guess that's revised before any request is for the whole season" {
+  var learner = Learner(usual)
+  learner.set_stock(500, at(50))
+  learner.set_opportunities(1200)
+  expect counts_at(edit learner, [-5, 0, 50]) == [1200, 1200, 100]
+}
+
+test "a guess that's revised with no weight to come counts for nothing, at any time" {
+  var learner = Learner(Terms { ..usual, season: season(0, [(50, 1), (100, 0)]) })
+  visit(edit learner, 1, each(50, 70, 100, 200))
+  learner.set_opportunities(300)
+  expect learner.opportunities == 300
+  expect counts_at(edit learner, [-5, 20, 70]) == [0, 0, 0]
+  expect learner.offer(at(20)) is not none
+}
+
+test "the count goes by the weights, and includes visitors who get no offer" {
+  var learner =
+    Learner(Terms { ..usual, stock: 0, season: season(0, [(10, 6), (70, 0), (100, 4)]) })
+  for _ in 0..250 { expect learner.offer(at(9)) is none }
+  expect counts_at(edit learner, [10, 40, 70, 85]) == [200, 200, 200, 78]
+}
+
+test "a request outside the season is no visitor" {
+  var learner = Learner(usual)
+  visit(edit learner, 50, each(-1, 100))
+  expect counts_at(edit learner, [0]) == [1000]
+}
+
+test "a count of exactly a half is rounded up" {
+  // A tenth of the way in, the count is 0.45 of the guess.
+  (opportunities, count) = each((10, 5), (30, 14), (70, 32), (9, 4))
+  var learner = Learner(Terms { ..usual, opportunities })
+  expect counts_at(edit learner, [10]) == [count]
+}
+
+test "the count is exact for the largest guess, weights and times" {
+  opens = Moment.from_seconds(-576_460_752_303)
+  periods = List.filled_by(4000, n => {
+    Period { ends: opens + (n + 1) * 288_230_376s, weight: 1 << 56 }
+  })
+
+  var learner = Learner(Terms {
+    ..usual,
+    opportunities: 1 << 56,
+    lifetime: Duration.from_seconds(Int.max_value()),
+    season: Season { opens, periods },
+  })
+
+  expect must_offer(edit learner, opens).expires == periods[3999].ends
+  expect learner.opportunities == (1 << 56) + 10
+  _ = learner.forecast(periods[1999].ends)
+  expect learner.opportunities == ((1 << 56) + 10) / 12
 }
