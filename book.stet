@@ -51,6 +51,9 @@ pub type Book {
   pub readonly last_id: Int = 0,
   tallies: List<Tally>,
 
+  // The sum of the times that the noes took, in microseconds.
+  wait_total: i128 = 0,
+
   // The open offers by (made, id), so that finding the oldest or the newest doesn't visit the rest.
   // All have one lifetime and one close, so they expire in this order too.
   timeline: SortedMap<(Moment, Int), ()> = SortedMap.new(),
@@ -167,11 +170,11 @@ pub fn Book.answer(edit self, offer: Offer, is_accepted: Bool, now: Moment) fail
   // Every book counts its ids from 1, so the id alone could be that of another book's offer.
   if @open.get(offer.id) != offer { fail NotOpen { id: offer.id } }
   if offer.has_expired(now) {
-    @close(offer, false)
+    @close(offer, false, now)
     fail NotOpen { id: offer.id }
   }
 
-  @close(offer, is_accepted)
+  @close(offer, is_accepted, now)
 }
 
 // Closes the offers whose time is up, which frees their units.
@@ -186,7 +189,7 @@ pub fn Book.expire(edit self, now: Moment) {
 
     offer = @open.get(oldest.key.1) else panic("only open offers are on the timeline")
     if not offer.has_expired(now) { return }
-    @close(offer, false)
+    @close(offer, false, now)
   }
 }
 
@@ -226,6 +229,13 @@ pub fn Book.evidence_after(self, is_accepted: Bool) -> List<Evidence> {
       Evidence { yeses: F64(tally.accepted), noes: F64(tally.declined + tally.open) }
     }
   })
+}
+
+// Returns the mean time that a no has held its unit, in microseconds. Until the first no, it's the
+// lifetime.
+pub fn Book.mean_wait(self) -> F64 {
+  noes = @tallies.sum(tally => tally.declined)
+  if noes == 0 { F64(@lifetime.micros()) } else { F64(@wait_total) / F64(noes) }
 }
 
 fn is_before(now: Moment, closes: Moment?) -> Bool {
@@ -281,7 +291,7 @@ fn Tally.lives_passed(self, now: Moment, lifetime: Duration, closes: Moment?) ->
   of_full_lives + F64(max(whole_life * @cut_short - left, 0)) / F64(whole_life)
 }
 
-fn Book.close(edit self, offer: Offer, is_accepted: Bool) {
+fn Book.close(edit self, offer: Offer, is_accepted: Bool, now: Moment) {
   proved require @open.get(offer.id) == offer
 
   @open.swap_remove(offer.id)
@@ -294,6 +304,7 @@ fn Book.close(edit self, offer: Offer, is_accepted: Bool) {
     @accepted += 1
   } else {
     tally.declined += 1
+    @wait_total += max(min(now, offer.expires) - offer.made, 0s).micros()
   }
 }
 

@@ -126,3 +126,21 @@ test "the open offers count as the sum of the shares of their lives that have pa
     expect seen.undecided.is_near(F64(open.size) - passed, 1e-9)
   }
 }
+
+test "a no's wait runs to its decline or its expiry, and is never below 0" {
+  var book = Book(5, 2, 60s, at(100))
+  book.answer(book.add(0, 10, at(0)), true, at(7))
+  expect book.mean_wait() == 60e6
+
+  book.answer(book.add(0, 10, at(0)), false, at(20))
+  expect book.mean_wait() == 20e6
+  book.answer(book.add(1, 20, at(50)), false, at(0))
+  expect book.mean_wait() == 10e6
+
+  // These two are cut short by the close, and are seen to have expired long after it.
+  expect book.answer(book.add(0, 10, at(60)), each(true, false), at(500)) fails NotOpen { .. }
+  _ = book.add(1, 20, at(96))
+  expect book.mean_wait() == 20e6
+  book.expire(at(500))
+  expect book.mean_wait() == 16e6
+}

@@ -30,7 +30,9 @@ type Call =
   | set_opportunities(Few)
 
 type State = open | accepted | closed
-data Entry { offer: Offer, state: State }
+
+// A closed offer ended when it was declined, or else when it expired.
+data Entry { offer: Offer, state: State, declined: Moment? = none }
 
 fn Calendar.season(self) -> Season {
   opens = Moment.from_seconds(@opens)
@@ -67,9 +69,11 @@ fn weight_at(season: Season, second: Moment) -> Int {
   0
 }
 
+// No generated season is longer than this.
+fn seconds_from(opens: Moment) -> List<Moment> { List.filled_by(24, n => opens + n * 1s) }
+
 fn Guess.count_at(self, season: Season, now: Moment) -> Int {
-  seconds = List.filled_by(24, n => season.opens + n * 1s)
-  covered = seconds.filter(second => second >= (@since else season.opens))
+  covered = seconds_from(season.opens).filter(second => second >= (@since else season.opens))
   total = covered.sum(second => weight_at(season, second))
   passed = covered.filter(second => second < now).sum(second => weight_at(season, second))
   s = if total == 0 { 1.0 } else { F64(passed) / F64(total) }
@@ -139,6 +143,24 @@ fn fit_after(ending: State, prices: [Int], entries: [Entry], now: Moment) -> Lis
   Belief(prices.map(price => evidence_at(price, ended, now))).estimates()
 }
 
+// The times that a unit can still be offered, or none if nothing limits them.
+fn tries_left(entries: [Entry], terms: Terms, now: Moment) -> F64? {
+  season = try terms.season
+  waits = entries.filter(entry => entry.state == :closed).map(entry => {
+    max(((entry.declined else entry.offer.expires) - entry.offer.made).float_seconds(), 0.0)
+  })
+
+  wait = if waits.is_empty() {
+    terms.lifetime.float_seconds()
+  } else {
+    waits.sum() / F64(waits.size)
+  }
+
+  if wait == 0.0 { return none }
+  left = seconds_from(season.opens).count(second => second >= now and is_open(terms, second))
+  max(F64(left) / wait, 1.0)
+}
+
 // `terms` has the stock and the opportunities as they are now. The fit, the plan and the leftover
 // each have a slow version in their own tests, so this checks that they're given the right facts.
 fn check_forecast(forecast: Forecast, entries: [Entry], terms: Terms, now: Moment) {
@@ -170,7 +192,18 @@ fn check_forecast(forecast: Forecast, entries: [Entry], terms: Terms, now: Momen
   // This is given no floor, since leaving out the prices that lose should never change the plan.
   margins = prices.map(price => F64(price - terms.leftover_value))
   expect forecast.plan == best_plan(margins, chances, outlook.pace(chances))
-  expect forecast.expected_leftover == outlook.expected_leftover(chances, forecast.plan)
+
+  plan = forecast.plan
+  by_demand = outlook.expected_leftover(chances, plan)
+  if tries_left(entries, terms, now) is some(tries) {
+    chance =
+      chances[plan.dearer] + plan.cheaper_share * (chances[plan.cheaper] - chances[plan.dearer])
+    by_time = F64(unsold) * (1.0 - chance).pow(tries)
+    expect forecast.expected_leftover.is_near(max(by_demand, by_time), 1e-12)
+  } else {
+    expect forecast.expected_leftover == by_demand
+  }
+
   expect 0.0 <= forecast.expected_leftover <= F64(unsold)
 }
 
@@ -245,6 +278,7 @@ fn check_calls(take terms: Terms, seed: Int, calls: [Call]) {
           entry.state = :accepted
         } else {
           learner.decline(offer, now)
+          entry.declined = now
           entry.state = :closed
         }
       }

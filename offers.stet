@@ -416,7 +416,20 @@ fn Learner.forecast_from(self, estimates: [Estimate], now: Moment) -> Forecast {
     Point { price: @ladder.prices[level], chance, low, high }
   })
 
-  Forecast { curve: points, plan, expected_leftover: outlook.expected_leftover(chances, plan) }
+  var expected_leftover = outlook.expected_leftover(chances, plan)
+  if @tries_left(now) is some(tries) {
+    expected_leftover = max(expected_leftover, outlook.leftover_after_tries(chances, plan, tries))
+  }
+
+  Forecast { curve: points, plan, expected_leftover }
+}
+
+// Each no ties up its unit for a while, so however many people come, a unit can be offered only so
+// many times before the close. There's no such limit without a season, or if noes take no time.
+fn Learner.tries_left(self, now: Moment) -> F64? {
+  time_left = try @traffic?.schedule.open_time_left(now)
+  wait = @book.mean_wait()
+  if wait == 0.0 { none } else { max(F64(time_left.micros()) / wait, 1.0) }
 }
 
 // Returns the estimates that there would be if every open offer got this answer now.

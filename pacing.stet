@@ -80,6 +80,11 @@ pub fn Outlook.expected_leftover(self, chances: [Chance], plan: Plan) -> F64 {
   min(mean_positive_part(F64(@unsold) - sales, variance.sqrt()), F64(@unsold))
 }
 
+// Returns the units that are left on average, if each can be offered only this many times.
+pub fn Outlook.leftover_after_tries(self, chances: [Chance], plan: Plan, tries: F64) -> F64 {
+  F64(@unsold) * (1.0 - plan.average(level => chances[level])).pow(tries)
+}
+
 // Returns the mean of max(x, 0) for a normally distributed x. Bad luck leaves units over and good
 // luck can't sell more than there are, so even a plan that's exactly on pace expects some leftover.
 fn mean_positive_part(mean: F64, deviation: F64) -> F64 {

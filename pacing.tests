@@ -112,3 +112,9 @@ test "the expected leftover is never below 0, however far demand is beyond the s
     expect 0.0 <= outlook.expected_leftover(chances, Plan.only(1)) <= 10.0
   }
 }
+
+test "a unit is left over if each of its tries gets a no, at the plan's average chance" {
+  outlook = Outlook { unsold: 16, opportunities: 1000, evidence: [] }
+  plan = Plan { cheaper: 0, dearer: 1, cheaper_share: 0.5 }
+  expect outlook.leftover_after_tries(chances, plan, 2.0) == 1.0
+}

@@ -45,6 +45,10 @@ pub fn Schedule.closes(self) -> Moment { @season.periods[@season.periods.size - 
 
 pub fn Schedule.is_open(self, now: Moment) -> Bool { @season.opens <= now < @closes() }
 
+pub fn Schedule.open_time_left(self, now: Moment) -> Duration {
+  max(@closes() - max(now, @season.opens), 0s)
+}
+
 // Returns the weight that's still to come: all of it until the opening, and none from the close.
 pub fn Schedule.weight_after(self, now: Moment) -> Weight {
   index = @season.periods.partition_point(period => period.ends <= now)

@@ -178,3 +178,37 @@ test "the count is exact for the largest guess, weights and times" {
   _ = learner.forecast(periods[1999].ends)
   expect learner.opportunities == ((1 << 56) + 10) / 12
 }
+
+const crowded = Terms { ..usual, stock: 20, opportunities: 1_000_000 }
+
+// Twenty offers are made at 0, and two are accepted at once. Returns the other eighteen.
+fn sell_two_of_twenty(edit learner: Learner) -> List<Offer> {
+  var made = List<Offer>()
+  for _ in 0..20 { made.push(must_offer(edit learner, at(0))) }
+  for offer in made[..2] { _ = learner.accept(offer, at(0)) }
+  made[2..]
+}
+
+fn leftover_at(edit learner: Learner, minute: Int) -> Text {
+  learner.forecast(at(minute)).expected_leftover.to_fixed(2)
+}
+
+test "the leftover allows for the time that each no holds a unit" {
+  var learner = Learner(crowded)
+  for offer in sell_two_of_twenty(edit learner)[..9] { learner.decline(offer, at(4)) }
+  expect leftover_at(edit learner, 30) == "5.07"
+  expect leftover_at(edit learner, 97) == "15.86"
+}
+
+test "noes that take no time leave nothing over in a crowd" {
+  var learner = Learner(crowded)
+  for offer in sell_two_of_twenty(edit learner) { learner.decline(offer, at(0)) }
+  expect leftover_at(edit learner, 30) == "0.00"
+  expect leftover_at(edit learner, 97) == "0.00"
+}
+
+test "until the first no, each try takes a lifetime, and only open time counts" {
+  // With no answers the chance is a half, and there's time for two tries.
+  var learner = Learner(Terms { ..crowded, season: season(80, [(90, 1), (100, 0)]) })
+  expect leftover_at(edit learner, each(0, 80)) == "5.00"
+}
