@@ -1,5 +1,5 @@
-// Runs the package at its real size, with 100,000 offers open at once.
-import offers { Learner, Offer, Terms }
+// Runs the package at its real size, with 100,000 offers open at once, with and without a season.
+import offers { Learner, Offer, Period, Season, Terms }
 
 const stock = 100_000
 const start = Moment.from_seconds(1_800_000_000)
@@ -25,9 +25,8 @@ fn time_per_offer(edit learner: Learner, now: Moment) -> Duration {
   best
 }
 
-fn main() {
-  var learner =
-    Learner(Terms { prices: [20, 30, 40], stock, opportunities: 2 * stock, lifetime: 1h })
+fn run(title: Str, terms: Terms) {
+  var learner = Learner(terms)
   with_few = time_per_offer(edit learner, start)
 
   var open = List<Offer>()
@@ -40,7 +39,7 @@ fn main() {
   check(learner.offer(now) is none, "there's no offer beyond the stock")
   learner.decline(open[0], now)
   with_many = time_per_offer(edit learner, now)
-  Console.print("An offer takes {with_few} with one open, and {with_many} with {stock}")
+  Console.print("{title}, an offer takes {with_few} with one open, and {with_many} with {stock}")
   check(with_many <= with_few * 4, "open offers don't slow the next one down")
 
   for n in 1..stock by 2 {
@@ -49,4 +48,13 @@ fn main() {
 
   _ = learner.forecast(start + 2h)
   check(learner.open() == 0 and learner.accepted() == stock / 2, "the rest expire")
+}
+
+fn main() {
+  terms = Terms { prices: [20, 30, 40], stock, opportunities: 2 * stock, lifetime: 1h }
+  run("With no season", terms)
+
+  // It closes after half a lifetime, so each open offer has a life of its own length.
+  periods = List.filled_by(100_000, n => Period { ends: start + (n + 1) * 18ms, weight: n % 3 })
+  run("In a season", Terms { ..terms, season: Season { opens: start, periods } })
 }

@@ -1,5 +1,6 @@
 // A sale with an opening and a close. Times are in minutes.
 import offers { BadTerms, Learner, NotOpen, Offer, Period, Season, Terms }
+import random
 
 fn at(minutes: Int) -> Moment { Moment.epoch() + minutes * 1m }
 
@@ -211,4 +212,50 @@ test "until the first no, each try takes a lifetime, and only open time counts" 
   // With no answers the chance is a half, and there's time for two tries.
   var learner = Learner(Terms { ..crowded, season: season(80, [(90, 1), (100, 0)]) })
   expect leftover_at(edit learner, each(0, 80)) == "5.00"
+}
+
+const market = Terms { ..usual, prices: [10, 20, 30, 40, 50, 60], stock: 180 }
+const true_chances = [0.9, 0.75, 0.6, 0.4, 0.2, 0.1]
+
+// Gives the answer at once, and returns what was paid.
+fn answer(edit learner: Learner, offer: Offer, is_yes: Bool) -> Int {
+  if is_yes { return learner.accept(offer, offer.made) }
+  learner.decline(offer, offer.made)
+  0
+}
+
+test "a guess of twice or half the traffic still takes 7,400 of the ideal 7,800" {
+  set_time_limit(120s)
+  terms = Terms { ..market, opportunities: each(1200, 300) }
+  var takings = 0
+  for seed in 0..24 {
+    var learner = Learner(terms, seed), buyers = random.stream(seed, 1)
+    for visitor in 0..600 {
+      offer = learner.offer(at(0) + visitor * 10s)?.offer else continue
+      takings += answer(edit learner, offer, buyers.chance(true_chances[offer.level]))
+    }
+  }
+
+  expect takings >= 24 * 7400
+}
+
+test "an offer is chosen as it is without a season, for one more opportunity than the count" {
+  set_time_limit(120s)
+  terms = Terms { ..market, opportunities: each(1200, 300) }
+  seed = each(0..3)
+  var learner = Learner(terms, seed), twin = Learner(Terms { ..terms, season: none }, seed)
+  var buyers = random.stream(seed, 1)
+  for visitor in 0..600 {
+    now = at(0) + visitor * 10s
+    made = learner.offer(now)?.offer
+    twin.set_opportunities(learner.opportunities + 1)
+    twins = twin.offer(now)?.offer
+    expect made?.price == twins?.price
+
+    if made is some(offer) and twins is some(twin_offer) {
+      is_yes = buyers.chance(true_chances[offer.level])
+      _ = answer(edit learner, offer, is_yes)
+      _ = answer(edit twin, twin_offer, is_yes)
+    }
+  }
 }

@@ -1,5 +1,5 @@
 // Several buyers use one learner at the same time, as the README says that tasks should.
-import offers { Learner, Offer, Terms }
+import offers { Learner, Offer, Period, Season, Terms }
 import sim
 import tasks
 
@@ -48,4 +48,21 @@ test "buyers who act at once get no more than the stock, each at the price that 
   for sale in sales {
     expect sale.paid == sale.offer.price and sale.at < sale.offer.expires
   }
+}
+
+// The season is so short that its close cuts every offer short.
+fn three_seats_until(closes: Moment) -> Learner {
+  season = Season { opens: closes - 3s, periods: [Period { ends: closes, weight: 1 }] }
+  Learner(Terms { prices: [10, 20, 30], stock: 3, opportunities: 15, lifetime: 1m, season })
+}
+
+test "buyers who race the close get no sale at or after it" {
+  simulate(only: [], () => {
+    closes = Clock.now() + 3s
+    with Seats = three_seats_until(closes) {
+      sales = tasks.map_index(5, _ => buy()).flat_map(own => own)
+      expect sales.size <= 3 and sales.size == Seats.accepted()
+      expect sales.all(sale => sale.paid == sale.offer.price and sale.at < closes)
+    }
+  })
 }
