@@ -171,6 +171,14 @@ pub fn Learner.new(terms: Terms, seed: Int = 0) -> Learner fails BadTerms {
       and result.level is none
   }
 
+  claim if succeeds and result.traffic is some(traffic) {
+    opens = traffic.schedule.season.opens
+    traffic.guess == terms.opportunities
+      and traffic.visitors == 0
+      and traffic.since == opens
+      and traffic.last_request == opens
+  }
+
   if terms.prices.is_empty() { fail :no_prices }
   if terms.lifetime <= 0s { fail :no_lifetime }
 
@@ -240,6 +248,7 @@ pub fn Learner.offer(edit self, now: Moment) -> Quote? {
   }
 
   claim if @season() is none { @opportunities == max(old @opportunities - 1, 0) }
+  claim @counts_request(old self, now, if @is_out_of_season(now) { 0 } else { 1 })
   claim @closes_just_the_expired(old self, now)
 
   // Only an offer that's still running keeps a unit from the next buyer.
@@ -315,6 +324,7 @@ pub fn Learner.forecast(edit self, now: Moment) -> Forecast {
   claim just_holds(result.curve, @estimates_after(false), @estimates_after(true))
   claim @closes_just_the_expired(old self, now)
   claim if @season() is none { @opportunities == old @opportunities }
+  claim @counts_request(old self, now, 0)
 
   @book.expire(now)
   if edit @traffic is some(traffic) { @opportunities = traffic.look(now) }
@@ -325,6 +335,12 @@ pub fn Learner.forecast(edit self, now: Moment) -> Forecast {
 // time after the last `offer` or `forecast`, and the visitors so far are forgotten.
 pub fn Learner.set_opportunities(edit self, opportunities: Size) {
   claim @opportunities == opportunities and identical(@book, old @book)
+  claim if @traffic is some(after) and old @traffic is some(before) {
+    after.guess == opportunities
+      and after.visitors == 0
+      and after.since == before.last_request
+      and after.last_request == before.last_request
+  }
 
   @opportunities = opportunities
   if edit @traffic is some(traffic) { traffic.revise(opportunities) }
@@ -445,6 +461,18 @@ spec fn Learner.close(self) -> Moment? { @season()?.periods.last()?.ends }
 spec fn Learner.is_out_of_season(self, now: Moment) -> Bool {
   @season() is some(season)
     and (now < season.opens or season.periods.all(period => period.ends <= now))
+}
+
+// With a season, a request adds this many visitors and keeps the guess, and then the count is the
+// one for its time.
+spec fn Learner.counts_request(self, earlier: Learner, now: Moment, visitors: Int) -> Bool {
+  after = @traffic else return true
+  before = earlier.traffic else return false
+  after.visitors == before.visitors + visitors
+    and after.guess == before.guess
+    and after.since == before.since
+    and after.last_request == now
+    and @opportunities == after.opportunities_at(now)
 }
 
 // The season has a period with some weight, and its times strictly rise.

@@ -27,6 +27,11 @@ pub type Schedule {
   later_weights: List<i128>,
 }
   claim @season.periods.size >= 1 and times_rise(@season)
+  claim every high in 0..@season.periods.size {
+    every low in 0..high { @season.periods[low].ends < @season.periods[high].ends }
+  }
+  claim @later_weights.size == @season.periods.size
+    and every index, total in @later_weights { total == @season.weight_from(index + 1) }
 
 pub fn Schedule.new(season: Season) -> Schedule {
   require season.periods.size >= 1, times_rise(season)
@@ -35,6 +40,10 @@ pub fn Schedule.new(season: Season) -> Schedule {
 
   var later_weights = List.filled(season.periods.size, i128(0))
   for index in reverse 1..season.periods.size {
+    invariant every done in index - 1..season.periods.size {
+      later_weights[done] == season.weight_from(done + 1)
+    }
+
     later_weights[index - 1] = later_weights[index] + season.periods[index].weight
   }
 
@@ -51,7 +60,21 @@ pub fn Schedule.open_time_left(self, now: Moment) -> Duration {
 
 // Returns the weight that's still to come: all of it until the opening, and none from the close.
 pub fn Schedule.weight_after(self, now: Moment) -> Weight {
-  index = @season.periods.partition_point(period => period.ends <= now)
+  claim result.numerator.value() >= 0 and result.denominator > 0
+  claim if now >= @closes() { result.numerator.value() == 0 }
+
+  // It's the weight of the later periods, and the present one's by the share of it that's left.
+  claim every at, present in @season.periods {
+    from = max(now, @season.opens)
+    if @season.start_of(at) <= from < present.ends {
+      result.denominator == (present.ends - @season.start_of(at)).micros()
+        and result.numerator.value()
+          == @season.weight_from(at + 1) * result.denominator
+            + present.weight * (present.ends - from).micros()
+    }
+  }
+
+  index = @periods_ended(now)
   period = @season.periods.get(index)
     else return Weight { numerator: Integer.from_int(0), denominator: 1 }
 
@@ -63,4 +86,48 @@ pub fn Schedule.weight_after(self, now: Moment) -> Weight {
     numerator: later.add(Integer.from_int(period.weight).mul_int(left)),
     denominator: length,
   }
+}
+
+fn Schedule.periods_ended(self, now: Moment) -> Size {
+  claim result <= @season.periods.size
+  claim every index, period in @season.periods { (index < result) == (period.ends <= now) }
+
+  @season.periods.partition_point(period => period.ends <= now)
+}
+
+// The total weight of this period and those after it.
+spec fn Season.weight_from(self, index: Int) -> Int {
+  @periods[index..].sum(period => period.weight)
+}
+
+// The weight that's still to come never grows with time.
+pub proof fn weight_never_grows(schedule: Schedule, early: Moment, late: Moment) {
+  require early <= late
+
+  spec before = schedule.weight_after(early)
+  spec after = schedule.weight_after(late)
+
+  claim after.numerator.value() * before.denominator <= before.numerator.value() * after.denominator
+
+  (first, second) = (schedule.periods_ended(early), schedule.periods_ended(late))
+  if second == schedule.season.periods.size { return }
+  if first == second {
+    prove after.denominator == before.denominator
+    prove after.numerator.value() <= before.numerator.value()
+    return
+  }
+
+  // The weight from the start of the later period lies between the two.
+  between = schedule.season.weight_from(second)
+  prove between <= schedule.season.weight_from(first + 1)
+  prove between * before.denominator <= before.numerator.value()
+
+  period = schedule.season.periods[second]
+  left = (period.ends - late).micros()
+  later = schedule.season.weight_from(second + 1)
+  prove between == period.weight + later
+  prove left <= after.denominator
+  prove after.numerator.value() == later * after.denominator + period.weight * left
+  prove period.weight * left <= period.weight * after.denominator
+  prove after.numerator.value() <= between * after.denominator
 }

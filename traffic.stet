@@ -1,6 +1,6 @@
 // Learns how many more people will come in a season, from a guess and from those who have come.
 import big { Integer }
-import ./schedule { Schedule }
+import ./schedule { Schedule, weight_never_grows }
 
 // A count of opportunities. With the visitors added to the largest guess, it can outgrow a Size.
 pub type Count = Int where it >= 0
@@ -41,11 +41,32 @@ pub fn Traffic.revise(edit self, guess: Size) {
   @visitors = 0
 }
 
-fn Traffic.opportunities_at(self, now: Moment) -> Count {
+pub fn Traffic.opportunities_at(self, now: Moment) -> Count {
+  // Nobody is expected once the sale has closed, and no count is above the one for s = 0.
+  claim if now >= @schedule.closes() { result == 0 }
+  claim result <= 10 * @visitors + @guess
+
+  // s is 1 if the guess covers no weight, and otherwise it's 0 until the time that it's from.
+  spec covered = @schedule.weight_after(@since)
+  spec to_come = @schedule.weight_after(if now < @since { @since } else { now })
+
+  claim if covered.numerator.value() == 0 {
+    result == 0
+  } else {
+    follows_formula(
+      result,
+      @visitors,
+      @guess,
+      to_come.numerator.value() * covered.denominator,
+      covered.numerator.value() * to_come.denominator,
+    )
+  }
+
   whole = @schedule.weight_after(@since)
   if whole.numerator.is_zero() { return 0 }
 
   left = @schedule.weight_after(max(now, @since))
+  proof weight_never_grows(@schedule, @since, max(now, @since))
   opportunities_left(
     @visitors,
     @guess,
@@ -58,8 +79,20 @@ fn Traffic.opportunities_at(self, now: Moment) -> Count {
 // the share of the `whole` weight that isn't `left`. So the guess counts as much as the visitors in
 // a tenth of the season. Floats could round a half either way, and would alter a very large guess.
 fn opportunities_left(visitors: Size, guess: Size, left: Integer, whole: Integer) -> Count {
+  proved require 0 <= left.value() <= whole.value() and whole.value() > 0
+
+  claim follows_formula(result, visitors, guess, left.value(), whole.value())
+
   dividend = left.mul_int(10 * visitors + guess)
   divisor = whole.sub(left).mul_int(10).add(whole)
   nearest = dividend.div_rounded(divisor, :half_up) else panic("the whole weight is above 0")
   nearest.to_int() else panic("no more than the whole weight is left")
+}
+
+// The count is within a half of that formula, whose top and bottom are multiplied here by ten times
+// the whole weight.
+spec fn follows_formula(count: Int, visitors: Int, guess: Int, left: Int, whole: Int) -> Bool {
+  top = (10 * visitors + guess) * left
+  bottom = 10 * (whole - left) + whole
+  (2 * count - 1) * bottom <= 2 * top < (2 * count + 1) * bottom
 }
