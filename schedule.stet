@@ -119,15 +119,12 @@ pub proof fn weight_never_grows(schedule: Schedule, early: Moment, late: Moment)
 
   // The weight from the start of the later period lies between the two.
   between = schedule.season.weight_from(second)
-  prove between <= schedule.season.weight_from(first + 1)
   prove between * before.denominator <= before.numerator.value()
 
   period = schedule.season.periods[second]
   left = (period.ends - late).micros()
   later = schedule.season.weight_from(second + 1)
   prove between == period.weight + later
-  prove left <= after.denominator
   prove after.numerator.value() == later * after.denominator + period.weight * left
-  prove period.weight * left <= period.weight * after.denominator
   prove after.numerator.value() <= between * after.denominator
 }
