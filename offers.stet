@@ -86,7 +86,8 @@ pub data Forecast {
   // The best levels to offer from here on, if the curve is right.
   plan: Plan,
 
-  // The units that this plan leaves over, on average.
+  // The units that this plan leaves over, on average. With a season, it allows for the time that
+  // each no holds a unit.
   expected_leftover: F64,
 }
 
@@ -318,7 +319,8 @@ pub fn Learner.decline(edit self, offer: Offer, now: Moment) fails NotOpen {
   @book.answer(offer, false, now)
 }
 
-// Closes the offers that have expired, and returns the forecast without using an opportunity.
+// Closes the offers that have expired, and returns the forecast without using an opportunity. With
+// a season, it first counts the opportunities afresh.
 pub fn Learner.forecast(edit self, now: Moment) -> Forecast {
   claim @describes_ladder(result.curve) and @can_follow(result.plan)
   claim just_holds(result.curve, @estimates_after(false), @estimates_after(true))
