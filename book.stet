@@ -71,8 +71,9 @@ pub type Book {
     @open.get(entry.key.1) is some(offer) and offer.made == entry.key.0
   }
   claim every method {
-    @tallies.size == old @tallies.size and @lifetime == old @lifetime and @closes == old @closes
+    @tallies.size == old @tallies.size and @lifetime == old @lifetime
   }
+  claim every method except [move_close] { @closes == old @closes }
 
   // The curve is fitted to the tallies alone, so they have to agree with the offers.
   claim every level, tally in @tallies {
@@ -122,6 +123,21 @@ pub fn Book.set_stock(edit self, stock: Size) fails StockPromised {
   promised = @open.size + @accepted
   if stock < promised { fail StockPromised { promised } }
   @stock = stock
+}
+
+// Brings the close as near to `wanted` as it can come without cutting an open offer short, and
+// returns it. So each open offer keeps its expiry, and its place in the tallies.
+pub fn Book.move_close(edit self, wanted: Moment) -> Moment {
+  proved require @closes is some(end) and wanted <= end
+
+  var closes = wanted
+  if @timeline.last() is some(newest) {
+    offer = @open.get(newest.key.1) else panic("only open offers are on the timeline")
+    closes = max(wanted, offer.expires)
+  }
+
+  @closes = closes
+  closes
 }
 
 // Holds a unit for a new offer.

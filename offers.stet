@@ -75,6 +75,19 @@ pub BadTerms is Shown {
   }
 }
 
+pub type BadClose = no_season | later_than_close | not_after_opening | before_now
+
+pub BadClose is Shown {
+  fn text(self) -> Text {
+    match self {
+      :no_season => "there's no season, so there's no close to move"
+      :later_than_close => "the new close can't be later than the one that stands"
+      :not_after_opening => "the new close has to be after the opening"
+      :before_now => "the new close can't be before the present time"
+    }
+  }
+}
+
 // The chance that an offer at this price is accepted. The range is the narrowest that holds that
 // estimate, the 90% range if every open offer were declined, and the one if each were accepted.
 pub data Point { price: Int, chance: Chance, low: Chance, high: Chance }
@@ -112,7 +125,7 @@ pub type Learner {
   pub readonly opportunities: Count,
 }
   claim @book.levels() == @ladder.prices.size
-  claim @book.closes == @traffic?.schedule.closes()
+  claim @book.closes == @close()
   claim @can_offer(@ladder.prices.size - 1)
   claim if @level is some(level) { @can_offer(level) }
   claim if @target is some(target) { @can_offer(target) }
@@ -136,11 +149,12 @@ pub type Learner {
       and @offers_on_target == old @offers_on_target
       and identical(@rng, old @rng)
   }
-  claim every pub method except [offer, forecast, set_opportunities] {
+  claim every pub method except [offer, forecast, set_opportunities, move_close] {
     @opportunities == old @opportunities and identical(@traffic, old @traffic)
   }
   claim every pub method except [accept] { @accepted() == old @accepted() }
   claim every pub method except [set_stock] { @stock() == old @stock() }
+  claim every pub method except [move_close] { @close() == old @close() }
 
   // No call alters an open offer, and no id is used again once its offer has closed.
   claim every pub method {
@@ -165,6 +179,7 @@ pub fn Learner.new(terms: Terms, seed: Int = 0) -> Learner fails BadTerms {
       and result.book.lifetime == terms.lifetime
       and result.leftover_value == terms.leftover_value
       and result.season() == terms.season
+      and result.close() == terms.season?.periods.last()?.ends
       and result.opportunities == terms.opportunities
       and result.stock() == terms.stock
       and result.open() == 0
@@ -198,7 +213,7 @@ pub fn Learner.new(terms: Terms, seed: Int = 0) -> Learner fails BadTerms {
   ladder = Ladder(terms.prices, terms.max_step)
   traffic = terms.season.map(season => Traffic(Schedule(season), terms.opportunities))
   Learner {
-    book: Book(terms.stock, ladder.prices.size, terms.lifetime, traffic?.schedule.closes()),
+    book: Book(terms.stock, ladder.prices.size, terms.lifetime, traffic?.schedule.closes),
     ladder,
     leftover_value: terms.leftover_value,
     rng: random.new(seed),
@@ -293,6 +308,7 @@ pub fn Learner.accept(edit self, offer: Offer, now: Moment) -> Int fails NotOpen
   claim if succeeds { result == offer.price }
 
   // Nothing is sold at or after the close.
+  claim if succeeds and @close() is some(closes) { now < closes }
   claim if succeeds and @season() is some(season) {
     season.periods.any(period => now < period.ends)
   }
@@ -356,6 +372,19 @@ pub fn Learner.set_stock(edit self, stock: Size, now: Moment) fails StockPromise
 
   @book.expire(now)
   @book.set_stock(stock)
+}
+
+// Brings the season's close forward, and returns the close that now stands. That's later than
+// `closes` if an open offer expires later, since its buyer was promised the price until then.
+pub fn Learner.move_close(edit self, closes: Moment, now: Moment) -> Moment fails BadClose {
+  edit traffic = @traffic else fail :no_season
+  if closes > traffic.schedule.closes { fail :later_than_close }
+  if closes <= traffic.schedule.season.opens { fail :not_after_opening }
+  if closes < now { fail :before_now }
+
+  stands = @book.move_close(closes)
+  traffic.move_close(stands)
+  stands
 }
 
 pub fn Learner.stock(self) -> Size { @book.stock }
@@ -457,12 +486,11 @@ fn Learner.estimates_after(self, is_accepted: Bool) -> List<Estimate> {
 
 spec fn Learner.season(self) -> Season? { @traffic?.schedule.season }
 
-spec fn Learner.close(self) -> Moment? { @season()?.periods.last()?.ends }
+spec fn Learner.close(self) -> Moment? { @traffic?.schedule.closes }
 
-// There's a season, and it's before its opening or none of its periods is still to end.
+// There's a season, and it's before its opening, or at or after the close that stands.
 spec fn Learner.is_out_of_season(self, now: Moment) -> Bool {
-  @season() is some(season)
-    and (now < season.opens or season.periods.all(period => period.ends <= now))
+  @season() is some(season) and @close() is some(closes) and (now < season.opens or closes <= now)
 }
 
 // With a season, a request adds this many visitors and keeps the guess, and then the count is the

@@ -5,12 +5,14 @@ import big { Integer }
 // which is spread evenly over it.
 pub data Period { ends: Moment, weight: Size }
 
-// The first period starts at `opens`, and the last one's end is the close.
+// The first period starts at `opens`, and the last one's end is the close, unless that's moved.
 pub data Season { opens: Moment, periods: List<Period> }
 
 fn Season.start_of(self, index: Size) -> Moment {
   if index == 0 { @opens } else { @periods[index - 1].ends }
 }
+
+fn Season.ends(self) -> Moment { @periods[@periods.size - 1].ends }
 
 pub fn times_rise(season: Season) -> Bool {
   every index, period in season.periods { season.start_of(index) < period.ends }
@@ -23,10 +25,14 @@ pub data Weight { numerator: Integer, denominator: Int }
 pub type Schedule {
   pub readonly season: Season,
 
+  // The close that stands. Bringing it forward leaves the periods and their weights as they were.
+  pub readonly closes: Moment,
+
   // For each period, the total weight of those after it, so that a call needn't visit them.
   later_weights: List<i128>,
 }
   claim @season.periods.size >= 1 and times_rise(@season)
+  claim @season.opens < @closes <= @season.ends()
   claim every high in 0..@season.periods.size {
     every low in 0..high { @season.periods[low].ends < @season.periods[high].ends }
   }
@@ -36,7 +42,7 @@ pub type Schedule {
 pub fn Schedule.new(season: Season) -> Schedule {
   require season.periods.size >= 1, times_rise(season)
 
-  claim result.season == season
+  claim result.season == season and result.closes == season.ends()
 
   var later_weights = List.filled(season.periods.size, i128(0))
   for index in reverse 1..season.periods.size {
@@ -47,21 +53,26 @@ pub fn Schedule.new(season: Season) -> Schedule {
     later_weights[index - 1] = later_weights[index] + season.periods[index].weight
   }
 
-  Schedule { season, later_weights }
+  Schedule { season, closes: season.ends(), later_weights }
 }
 
-pub fn Schedule.closes(self) -> Moment { @season.periods[@season.periods.size - 1].ends }
+pub fn Schedule.move_close(edit self, closes: Moment) {
+  proved require @season.opens < closes <= @closes
 
-pub fn Schedule.is_open(self, now: Moment) -> Bool { @season.opens <= now < @closes() }
+  @closes = closes
+}
+
+pub fn Schedule.is_open(self, now: Moment) -> Bool { @season.opens <= now < @closes }
 
 pub fn Schedule.open_time_left(self, now: Moment) -> Duration {
-  max(@closes() - max(now, @season.opens), 0s)
+  max(@closes - max(now, @season.opens), 0s)
 }
 
-// Returns the weight that's still to come: all of it until the opening, and none from the close.
+// Returns the weight that's still to come, even after a close that was brought forward: all of it
+// until the opening, and none from the last period's end.
 pub fn Schedule.weight_after(self, now: Moment) -> Weight {
   claim result.numerator.value() >= 0 and result.denominator > 0
-  claim if now >= @closes() { result.numerator.value() == 0 }
+  claim if now >= @season.ends() { result.numerator.value() == 0 }
 
   // It's the weight of the later periods, and the present one's by the share of it that's left.
   claim every at, present in @season.periods {

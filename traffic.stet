@@ -41,9 +41,15 @@ pub fn Traffic.revise(edit self, guess: Size) {
   @visitors = 0
 }
 
+pub fn Traffic.move_close(edit self, closes: Moment) {
+  proved require @schedule.season.opens < closes <= @schedule.closes
+
+  @schedule.move_close(closes)
+}
+
 pub fn Traffic.opportunities_at(self, now: Moment) -> Count {
   // Nobody is expected once the sale has closed, and no count is above the one for s = 0.
-  claim if now >= @schedule.closes() { result == 0 }
+  claim if now >= @schedule.closes { result == 0 }
   claim result <= 10 * @visitors + @guess
 
   // s is 1 if the guess covers no weight, and otherwise it's 0 until the time that it's from.

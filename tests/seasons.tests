@@ -1,5 +1,5 @@
 // A sale with an opening and a close. Times are in minutes.
-import offers { BadTerms, Learner, NotOpen, Offer, Period, Season, Terms }
+import offers { BadClose, BadTerms, Learner, NotOpen, Offer, Period, Season, Terms }
 import random
 
 fn at(minutes: Int) -> Moment { Moment.epoch() + minutes * 1m }
@@ -258,4 +258,78 @@ test "an offer is chosen as it is without a season, for one more opportunity tha
       _ = answer(edit twin, twin_offer, is_yes)
     }
   }
+}
+
+test "offers end at a close that was brought forward" {
+  var learner = Learner(Terms { ..usual, stock: 5 })
+  early = must_offer(edit learner, at(20))
+  expect learner.move_close(at(60), at(25)) == at(60)
+  expect learner.accept(early, at(28)) == 50
+
+  first = must_offer(edit learner, at(55))
+  second = must_offer(edit learner, at(55))
+  expect first.expires == at(60) and second.expires == at(60)
+  expect learner.accept(first, at(60) - 1us) == 50
+  expect learner.accept(second, at(60)) fails NotOpen { id: second.id }
+  expect learner.offer(at(60)) is none
+}
+
+test "a close that's moved before the opening turns silent offers near it into noes sooner" {
+  var learner = Learner(Terms { ..usual, lifetime: 30m, season: season(0, [(200, 1)]) })
+  expect learner.move_close(at(100), at(-5)) == at(100)
+  for _ in 0..10 { _ = learner.accept(must_offer(edit learner, at(0)), at(0)) }
+  for minute in [65, 80, 88] { visit(edit learner, 30, minute) }
+
+  chance = learner.forecast(at(90)).curve[0].chance
+  expect chance.to_fixed(2) == "0.19"
+
+  var answered = Learner(usual)
+  for _ in 0..10 { _ = answered.accept(must_offer(edit answered, at(0)), at(0)) }
+  for _ in 0..25 + 15 + 5 { answered.decline(must_offer(edit answered, at(0)), at(0)) }
+  expect chance == answered.forecast(at(0)).curve[0].chance
+}
+
+test "a close that can't be moved is refused, and each fault has its own message" {
+  var learner = Learner(usual)
+  expect learner.move_close(at(100), at(20)) == at(100)
+  expect learner.move_close(at(101), at(20)) fails :later_than_close
+  expect learner.move_close(at(0), at(20)) fails :not_after_opening
+  expect learner.move_close(at(19), at(20)) fails :before_now
+  expect counts_at(edit learner, [20]) == [267]
+  expect learner.move_close(at(60), at(20)) == at(60)
+  expect learner.move_close(at(80), at(each(20, 90))) fails :later_than_close
+
+  var endless = Learner(Terms { ..usual, season: none })
+  expect endless.move_close(at(60), at(each(20, 90))) fails :no_season
+  expect Set.of(BadClose.all.map(fault => "{fault}")).size == BadClose.all.size
+}
+
+test "the close comes no earlier than the last open offer's expiry" {
+  var learner = Learner(usual)
+  last = must_offer(edit learner, at(55))
+  _ = must_offer(edit learner, at(52))
+  expect learner.move_close(at(each(56, 60, 65)), at(56)) == at(65)
+
+  late = must_offer(edit learner, at(62))
+  expect late.expires == at(65)
+  expect learner.accept(last, at(65) - 1us) == 50
+  expect learner.accept(late, at(65)) fails NotOpen { id: late.id }
+  expect learner.offer(at(65)) is none
+}
+
+test "an offer that runs to the close holds it there until it's answered" {
+  var learner = Learner(usual)
+  offer = must_offer(edit learner, at(95))
+  now = at(each(96, 20))
+  expect learner.move_close(now, now) == at(100)
+  _ = answer(edit learner, offer, each(true, false))
+  expect learner.move_close(now, now) == now
+}
+
+test "an offer that has expired unseen doesn't hold the close back" {
+  var learner = Learner(usual)
+  _ = must_offer(edit learner, at(20))
+  now = at(each(30, 40))
+  expect learner.move_close(now, now) == now
+  expect learner.open() == 1
 }
