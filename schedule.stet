@@ -19,7 +19,11 @@ pub fn times_rise(season: Season) -> Bool {
 }
 
 // An exact amount of weight, which may include part of a period's.
-pub data Weight { numerator: Integer, denominator: Int }
+data Weight { numerator: Integer, denominator: Int }
+
+// The whole weight of a stretch of time, the part that has passed, and the part that's left before
+// the close. Any more is lost. They share a denominator, so only their ratios mean anything.
+pub data Split { whole: Integer, passed: Integer, left: Integer }
 
 // A season that has been checked.
 pub type Schedule {
@@ -68,9 +72,26 @@ pub fn Schedule.open_time_left(self, now: Moment) -> Duration {
   max(@closes - max(now, @season.opens), 0s)
 }
 
+// Splits the weight from `since` to `until` at the two times between them.
+pub fn Schedule.split(self, since: Moment, now: Moment, closes: Moment, until: Moment) -> Split {
+  (a, b) = (@weight_after(since), @weight_after(now))
+  (c, d) = (@weight_after(closes), @weight_after(until))
+  (after_since, after_now) = (a.scaled_by(b, c, d), b.scaled_by(a, c, d))
+  Split {
+    whole: after_since.sub(d.scaled_by(a, b, c)),
+    passed: after_since.sub(after_now),
+    left: after_now.sub(c.scaled_by(a, b, d)),
+  }
+}
+
+// Returns this weight's numerator over the product of all four denominators.
+fn Weight.scaled_by(self, x: Weight, y: Weight, z: Weight) -> Integer {
+  @numerator.mul_int(x.denominator).mul_int(y.denominator).mul_int(z.denominator)
+}
+
 // Returns the weight that's still to come, even after a close that was brought forward: all of it
 // until the opening, and none from the last period's end.
-pub fn Schedule.weight_after(self, now: Moment) -> Weight {
+fn Schedule.weight_after(self, now: Moment) -> Weight {
   claim result.numerator.value() >= 0 and result.denominator > 0
   claim if now >= @season.ends() { result.numerator.value() == 0 }
 

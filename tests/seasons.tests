@@ -174,10 +174,16 @@ test "the count is exact for the largest guess, weights and times" {
     season: Season { opens, periods },
   })
 
-  expect must_offer(edit learner, opens).expires == periods[3999].ends
+  offer = must_offer(edit learner, opens)
+  expect offer.expires == periods[3999].ends
   expect learner.opportunities == (1 << 56) + 10
   _ = learner.forecast(periods[1999].ends)
   expect learner.opportunities == ((1 << 56) + 10) / 12
+
+  learner.decline(offer, opens)
+  expect learner.move_close(periods[2999].ends, opens) == periods[2999].ends
+  _ = learner.forecast(periods[1999].ends)
+  expect learner.opportunities == ((1 << 56) + 10) / 24
 }
 
 const crowded = Terms { ..usual, stock: 20, opportunities: 1_000_000 }
@@ -272,6 +278,7 @@ test "offers end at a close that was brought forward" {
   expect learner.accept(first, at(60) - 1us) == 50
   expect learner.accept(second, at(60)) fails NotOpen { id: second.id }
   expect learner.offer(at(60)) is none
+  expect learner.forecast(at(60)).expected_leftover == 3.0
 }
 
 test "a close that's moved before the opening turns silent offers near it into noes sooner" {
@@ -332,4 +339,96 @@ test "an offer that has expired unseen doesn't hold the close back" {
   now = at(each(30, 40))
   expect learner.move_close(now, now) == now
   expect learner.open() == 1
+}
+
+test "the traffic after a moved close is lost, from the next request on" {
+  var learner = Learner(usual)
+  for _ in 0..50 { learner.decline(must_offer(edit learner, at(10)), at(10)) }
+  expect counts_at(edit learner, [10]) == [675]
+  expect learner.move_close(at(60), at(10)) == at(60)
+  expect learner.opportunities == 675
+  expect counts_at(edit learner, [10, 40, 60, 80]) == [375, 60, 0, 0]
+}
+
+test "a revised guess covers the weight up to the close that stands then" {
+  var learner = Learner(usual)
+  for _ in 0..50 { learner.decline(must_offer(edit learner, at(10)), at(10)) }
+  _ = learner.move_close(at(60), at(10))
+  expect counts_at(edit learner, [10, 40]) == [375, 60]
+
+  learner.set_opportunities(200)
+  expect counts_at(edit learner, [40]) == [200]
+  for _ in 0..40 { learner.decline(must_offer(edit learner, at(45)), at(45)) }
+  expect counts_at(edit learner, [45]) == [129]
+  expect learner.move_close(at(55), at(45)) == at(55)
+  expect counts_at(edit learner, [45]) == [86]
+}
+
+test "moving the close isn't the request that a revised guess starts from" {
+  var learner = Learner(usual)
+  _ = learner.move_close(at(60), at(30))
+  learner.set_opportunities(1200)
+  expect counts_at(edit learner, [0, 30]) == [1200, 100]
+}
+
+test "a close that's moved to before the time that a guess is from leaves no opportunities" {
+  var learner = Learner(usual)
+  _ = learner.forecast(at(each(60, 80)))
+  learner.set_opportunities(300)
+  _ = learner.move_close(at(60), at(20))
+  expect counts_at(edit learner, [-5, 20, 70, 90]) == [0, 0, 0, 0]
+
+  learner.set_opportunities(300)
+  expect counts_at(edit learner, [-5, 20, 70, 90]) == [0, 0, 0, 0]
+  expect learner.offer(at(20)) is not none
+}
+
+test "the periods keep their weights, even if a moved close loses all that's to come" {
+  var learner =
+    Learner(Terms { ..usual, stock: 0, season: season(0, [(10, 6), (70, 0), (100, 4)]) })
+  visit(edit learner, 250, 9)
+  expect counts_at(edit learner, [10]) == [200]
+  _ = learner.move_close(at(85), at(10))
+  expect counts_at(edit learner, [10]) == [100]
+  _ = learner.move_close(at(40), at(10))
+  expect counts_at(edit learner, [10, 5]) == [0, 263]
+
+  learner.set_stock(1, at(35))
+  expect must_offer(edit learner, at(35)).expires == at(40)
+}
+
+test "the close can be moved to before any weight" {
+  var learner = Learner(Terms { ..usual, season: season(0, [(50, 0), (100, 1)]) })
+  expect learner.move_close(at(40), at(0)) == at(40)
+  expect learner.offer(at(0)) is not none and learner.opportunities == 0
+  learner.set_opportunities(300)
+  expect counts_at(edit learner, [0, 20]) == [0, 0]
+}
+
+test "the leftover counts its tries up to a moved close" {
+  var learner = Learner(crowded)
+  for offer in sell_two_of_twenty(edit learner)[..9] { learner.decline(offer, at(4)) }
+  expect leftover_at(edit learner, 30) == "5.07"
+  expect learner.move_close(at(65), at(30)) == at(65)
+  expect leftover_at(edit learner, 30) == "9.55"
+  expect learner.move_close(at(30), at(30)) == at(30)
+  expect learner.offer(at(30)) is none
+  expect learner.forecast(at(30)).expected_leftover == 18.0
+}
+
+test "a sale that's told at 20 that it ends at 60 of 100 takes 5,200" {
+  set_time_limit(120s)
+  var takings = 0
+  for seed in 0..24 {
+    var learner = Learner(Terms { ..market, opportunities: 600 }, seed)
+    var buyers = random.stream(seed, 1)
+    for visitor in 0..360 {
+      now = at(0) + visitor * 10s
+      if now == at(20) { expect learner.move_close(at(60), now) == at(60) }
+      offer = learner.offer(now)?.offer else continue
+      takings += answer(edit learner, offer, buyers.chance(true_chances[offer.level]))
+    }
+  }
+
+  expect takings >= 24 * 5200
 }
