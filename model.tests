@@ -12,6 +12,9 @@ type Step = Int where 1 <= it <= 3
 // The clock can jump either way, by up to twice an offer's lifetime.
 type Jump = Int where -6 <= it <= 6
 
+// How many seconds from now a new close is.
+type Ahead = Int where -1 <= it <= 12
+
 // A season's opening in seconds, and each period's length and weight.
 type Periods = List<(Step, Few)> where 1 <= it.size <= 4 and it.any(period => period.1 > 0)
 data Calendar { opens: Jump, periods: Periods }
@@ -28,6 +31,7 @@ type Call =
   | wait(Jump)
   | set_stock(Few)
   | set_opportunities(Few)
+  | move_close(Ahead)
 
 type State = open | accepted | closed
 
@@ -45,15 +49,20 @@ fn Calendar.season(self) -> Season {
   Season { opens, periods }
 }
 
-fn close(terms: Terms) -> Moment? { terms.season?.periods.last()?.ends }
+// A season's opening, and the close that stands.
+data Hours { opens: Moment, closes: Moment }
 
-fn is_open(terms: Terms, now: Moment) -> Bool {
-  season = terms.season else return true
-  season.opens <= now and season.periods.any(period => now < period.ends)
+fn planned_hours(terms: Terms) -> Hours? {
+  season = try terms.season
+  Hours { opens: season.opens, closes: try season.periods.last()?.ends }
+}
+
+fn is_open(hours: Hours?, now: Moment) -> Bool {
+  if hours is some(Hours { opens, closes }) { opens <= now < closes } else { true }
 }
 
 // What's happened since the opportunities were last given.
-data Guess { count: Int, since: Moment? = none, visitors: Int = 0 }
+data Guess { count: Int, since: Moment? = none, until: Moment? = none, visitors: Int = 0 }
 
 // The weight of the second that starts at this time, in twelfths. Each period lasts 2, 4 or 6.
 fn weight_at(season: Season, second: Moment) -> Int {
@@ -72,14 +81,21 @@ fn weight_at(season: Season, second: Moment) -> Int {
 // No generated season is longer than this.
 fn seconds_from(opens: Moment) -> List<Moment> { List.filled_by(24, n => opens + n * 1s) }
 
-fn Guess.count_at(self, season: Season, now: Moment) -> Int {
-  covered = seconds_from(season.opens).filter(second => second >= (@since else season.opens))
+fn Guess.share_at(self, season: Season, now: Moment) -> F64 {
+  covered = seconds_from(season.opens).filter(second => {
+    second >= (@since else season.opens) and not (@until is some(until) and second >= until)
+  })
+
   total = covered.sum(second => weight_at(season, second))
   passed = covered.filter(second => second < now).sum(second => weight_at(season, second))
-  s = if total == 0 { 1.0 } else { F64(passed) / F64(total) }
+  if total == 0 { 1.0 } else { F64(passed) / F64(total) }
+}
+
+fn Guess.count_at(self, season: Season, closes: Moment, now: Moment) -> Int {
+  (s, c) = (@share_at(season, now), @share_at(season, closes))
 
   // The nudge rounds up a half that the floats have left just short.
-  exact = (F64(@visitors) + F64(@count) / 10.0) * (1.0 - s) / (s + 0.1)
+  exact = (F64(@visitors) + F64(@count) / 10.0) * max(c - s, 0.0) / (s + 0.1)
   (exact + 1e-9).round().to_int() else panic("it's small")
 }
 
@@ -101,13 +117,13 @@ fn alter(offer: Offer, field: Field, change: Int) -> Offer {
   }
 }
 
-fn check_quote(quote: Quote, entries: [Entry], terms: Terms, now: Moment) {
+fn check_quote(quote: Quote, entries: [Entry], terms: Terms, hours: Hours?, now: Moment) {
   // A price's level is the count of different prices below it.
   level = Set.of(terms.prices.filter(price => price < quote.offer.price)).size
   expect terms.prices.has(quote.offer.price) and quote.offer.level == level
   expect quote.offer.price >= terms.leftover_value
   expect quote.offer.made == now
-  expect quote.offer.expires == min(now + terms.lifetime, close(terms) else now + terms.lifetime)
+  expect quote.offer.expires == min(now + terms.lifetime, hours?.closes else now + terms.lifetime)
   expect entries.all(entry => entry.offer.id != quote.offer.id)
   if entries.last() is some(previous) {
     expect (level - previous.offer.level).abs() <= terms.max_step
@@ -144,7 +160,7 @@ fn fit_after(ending: State, prices: [Int], entries: [Entry], now: Moment) -> Lis
 }
 
 // The times that a unit can still be offered, or none if nothing limits them.
-fn tries_left(entries: [Entry], terms: Terms, now: Moment) -> F64? {
+fn tries_left(entries: [Entry], terms: Terms, hours: Hours?, now: Moment) -> F64? {
   season = try terms.season
   waits = entries.filter(entry => entry.state == :closed).map(entry => {
     max(((entry.declined else entry.offer.expires) - entry.offer.made).float_seconds(), 0.0)
@@ -157,13 +173,13 @@ fn tries_left(entries: [Entry], terms: Terms, now: Moment) -> F64? {
   }
 
   if wait == 0.0 { return none }
-  left = seconds_from(season.opens).count(second => second >= now and is_open(terms, second))
+  left = seconds_from(season.opens).count(second => second >= now and is_open(hours, second))
   max(F64(left) / wait, 1.0)
 }
 
 // `terms` has the stock and the opportunities as they are now. The fit, the plan and the leftover
 // each have a slow version in their own tests, so this checks that they're given the right facts.
-fn check_forecast(forecast: Forecast, entries: [Entry], terms: Terms, now: Moment) {
+fn check_forecast(forecast: Forecast, entries: [Entry], terms: Terms, hours: Hours?, now: Moment) {
   points = forecast.curve
   prices = Set.of(terms.prices).keys().sorted()
   expect points.map(point => point.price) == prices
@@ -195,7 +211,7 @@ fn check_forecast(forecast: Forecast, entries: [Entry], terms: Terms, now: Momen
 
   plan = forecast.plan
   by_demand = outlook.expected_leftover(chances, plan)
-  if tries_left(entries, terms, now) is some(tries) {
+  if tries_left(entries, terms, hours, now) is some(tries) {
     chance =
       chances[plan.dearer] + plan.cheaper_share * (chances[plan.cheaper] - chances[plan.dearer])
     by_time = F64(unsold) * (1.0 - chance).pow(tries)
@@ -205,6 +221,34 @@ fn check_forecast(forecast: Forecast, entries: [Entry], terms: Terms, now: Momen
   }
 
   expect 0.0 <= forecast.expected_leftover <= F64(unsold)
+}
+
+fn check_move(
+  edit learner: Learner,
+  edit hours: Hours?,
+  entries: [Entry],
+  wanted: Moment,
+  now: Moment,
+) {
+  edit standing = hours else {
+    expect learner.move_close(wanted, now) fails :no_season
+    return
+  }
+
+  if wanted > standing.closes {
+    expect learner.move_close(wanted, now) fails :later_than_close
+  } else if wanted <= standing.opens {
+    expect learner.move_close(wanted, now) fails :not_after_opening
+  } else if wanted < now {
+    expect learner.move_close(wanted, now) fails :before_now
+  } else {
+    standing.closes = wanted
+    for entry in entries {
+      if entry.state == :open { standing.closes = max(standing.closes, entry.offer.expires) }
+    }
+
+    expect learner.move_close(wanted, now) == standing.closes
+  }
 }
 
 test "any calls keep the rules" (
@@ -233,10 +277,11 @@ test "any calls keep the rules" (
 fn check_calls(take terms: Terms, seed: Int, calls: [Call]) {
   var learner = Learner(terms, seed), entries = List<Entry>(), now = Moment.epoch()
   var guess = Guess { count: terms.opportunities }, last_request: Moment? = none
+  var hours = planned_hours(terms)
   for call in calls {
-    if call is :offer | :forecast and terms.season is some(season) {
-      if call is :offer and is_open(terms, now) { guess.visitors += 1 }
-      terms.opportunities = guess.count_at(season, now)
+    if call is :offer | :forecast and terms.season is some(season) and hours is some(standing) {
+      if call is :offer and is_open(hours, now) { guess.visitors += 1 }
+      terms.opportunities = guess.count_at(season, standing.closes, now)
       last_request = now
     }
 
@@ -245,11 +290,11 @@ fn check_calls(take terms: Terms, seed: Int, calls: [Call]) {
         expire(edit entries, now)
         if terms.season is none { terms.opportunities = max(terms.opportunities - 1, 0) }
         made = learner.offer(now)
-        expect (made is not none) == (promised(entries) < terms.stock and is_open(terms, now))
+        expect (made is not none) == (promised(entries) < terms.stock and is_open(hours, now))
         if made is some(quote) {
-          check_quote(quote, entries, terms, now)
+          check_quote(quote, entries, terms, hours, now)
           entries.push(Entry { offer: quote.offer, state: :open })
-          check_forecast(quote.forecast, entries, terms, now)
+          check_forecast(quote.forecast, entries, terms, hours, now)
         }
       }
       :accept(back) | :decline(back) => {
@@ -293,7 +338,7 @@ fn check_calls(take terms: Terms, seed: Int, calls: [Call]) {
       }
       :forecast => {
         expire(edit entries, now)
-        check_forecast(learner.forecast(now), entries, terms, now)
+        check_forecast(learner.forecast(now), entries, terms, hours, now)
       }
       :wait(seconds) => now += seconds * 1s
       :set_stock(wanted) => {
@@ -309,8 +354,9 @@ fn check_calls(take terms: Terms, seed: Int, calls: [Call]) {
       :set_opportunities(count) => {
         learner.set_opportunities(count)
         terms.opportunities = count
-        guess = Guess { count, since: last_request }
+        guess = Guess { count, since: last_request, until: hours?.closes }
       }
+      :move_close(seconds) => check_move(edit learner, edit hours, entries, now + seconds * 1s, now)
     }
 
     expect promised(entries) <= terms.stock

@@ -25,8 +25,12 @@ fn time_per_offer(edit learner: Learner, now: Moment) -> Duration {
   best
 }
 
-fn run(title: Str, terms: Terms) {
+fn run(title: Str, terms: Terms, early_close: Moment? = none) {
   var learner = Learner(terms)
+  if early_close is some(closes) {
+    check(learner.move_close(closes, start) == closes, "with no offer open, the close moves")
+  }
+
   with_few = time_per_offer(edit learner, start)
 
   var open = List<Offer>()
@@ -42,6 +46,10 @@ fn run(title: Str, terms: Terms) {
   Console.print("{title}, an offer takes {with_few} with one open, and {with_many} with {stock}")
   check(with_many <= with_few * 4, "open offers don't slow the next one down")
 
+  if terms.season is not none {
+    check(learner.move_close(now, now) == open[stock - 1].expires, "open offers hold the close")
+  }
+
   for n in 1..stock by 2 {
     check(learner.accept(open[n], now) == open[n].price, "an open offer keeps its price")
   }
@@ -56,5 +64,7 @@ fn main() {
 
   // It closes after half a lifetime, so each open offer has a life of its own length.
   periods = List.filled_by(100_000, n => Period { ends: start + (n + 1) * 18ms, weight: n % 3 })
-  run("In a season", Terms { ..terms, season: Season { opens: start, periods } })
+  in_season = Terms { ..terms, season: Season { opens: start, periods } }
+  run("In a season", in_season)
+  run("With an early close", in_season, start + 20m)
 }

@@ -3,7 +3,7 @@ import offers { Learner, Offer, Period, Season, Terms }
 import sim
 import tasks
 
-shared port Seats = Learner { offer, accept, decline, accepted, open }
+shared port Seats = Learner { offer, accept, decline, move_close, accepted, open }
 
 data Sale { offer: Offer, paid: Int, at: Moment }
 
@@ -36,8 +36,8 @@ fn answer(offer: Offer) -> Sale? {
   Sale { offer, paid, at: now }
 }
 
-fn three_seats() -> Learner {
-  Learner(Terms { prices: [10, 20, 30], stock: 3, opportunities: 15, lifetime: 2s })
+fn three_seats(season: Season? = none) -> Learner {
+  Learner(Terms { prices: [10, 20, 30], stock: 3, opportunities: 15, lifetime: 2s, season })
 }
 
 test "buyers who act at once get no more than the stock, each at the price that they were offered"
@@ -61,6 +61,25 @@ test "buyers who race the close get no sale at or after it" {
     closes = Clock.now() + 3s
     with Seats = three_seats_until(closes) {
       sales = tasks.map_index(5, _ => buy()).flat_map(own => own)
+      expect sales.size <= 3 and sales.size == Seats.accepted()
+      expect sales.all(sale => sale.paid == sale.offer.price and sale.at < closes)
+    }
+  })
+}
+
+// Waits up to two seconds, and asks to close a second later. Returns the close that it was told.
+fn close_early() -> Moment {
+  _ = tasks.sleep((1 + Sim.below(4)) * 500ms)
+  now = Clock.now()
+  Seats.move_close(now + 1s, now)
+}
+
+test "buyers who race a move of the close get no sale at or after the one that stands" {
+  simulate(only: [], () => {
+    opens = Clock.now()
+    with Seats = three_seats(Season { opens, periods: [Period { ends: opens + 1h, weight: 1 }] }) {
+      (bought, closes) = tasks.all(() => tasks.map_index(5, _ => buy()), () => close_early())
+      sales = bought.flat_map(own => own)
       expect sales.size <= 3 and sales.size == Seats.accepted()
       expect sales.all(sale => sale.paid == sale.offer.price and sale.at < closes)
     }
