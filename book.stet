@@ -58,6 +58,7 @@ pub type Book {
   // All have one lifetime and one close, so they expire in this order too.
   timeline: SortedMap<(Moment, Int), ()> = SortedMap.new(),
 }
+  claim @lifetime > 0s
   claim @open.size + @accepted <= @stock
   claim every id, offer in @open {
     id == offer.id and id <= @last_id and offer.level < @tallies.size
@@ -106,6 +107,8 @@ pub type Book {
   }
 
 pub fn Book.new(stock: Size, levels: Size, lifetime: Duration, closes: Moment? = none) -> Book {
+  proved require lifetime > 0s
+
   claim every tally in result.tallies { tally.offers() == 0 }
 
   Book { lifetime, closes, stock, tallies: List.filled(levels, Tally {}) }
@@ -129,6 +132,11 @@ pub fn Book.set_stock(edit self, stock: Size) fails StockPromised {
 // returns it. So each open offer keeps its expiry, and its place in the tallies.
 pub fn Book.move_close(edit self, wanted: Moment) -> Moment {
   proved require @closes is some(end) and wanted <= end
+
+  claim @closes == result and old @closes is some(before) and wanted <= result <= before
+  claim every _, offer in @open { offer.expires <= result }
+  claim result == wanted or any _, offer in @open { offer.expires == result }
+  claim identical(self, Book { ..old self, closes: @closes })
 
   var closes = wanted
   if @timeline.last() is some(newest) {

@@ -192,6 +192,7 @@ pub fn Learner.new(terms: Terms, seed: Int = 0) -> Learner fails BadTerms {
     traffic.guess == terms.opportunities
       and traffic.visitors == 0
       and traffic.since == opens
+      and traffic.until == result.close()
       and traffic.last_request == opens
   }
 
@@ -357,6 +358,7 @@ pub fn Learner.set_opportunities(edit self, opportunities: Size) {
     after.guess == opportunities
       and after.visitors == 0
       and after.since == before.last_request
+      and after.until == @close()
       and after.last_request == before.last_request
   }
 
@@ -377,6 +379,39 @@ pub fn Learner.set_stock(edit self, stock: Size, now: Moment) fails StockPromise
 // Brings the season's close forward, and returns the close that now stands. That's later than
 // `closes` if an open offer expires later, since its buyer was promised the price until then.
 pub fn Learner.move_close(edit self, closes: Moment, now: Moment) -> Moment fails BadClose {
+  claim if @season() is some(season) and old @close() is some(stood) {
+    if closes > stood {
+      fails :later_than_close
+    } else if closes <= season.opens {
+      fails :not_after_opening
+    } else if closes < now {
+      fails :before_now
+    } else {
+      succeeds and @close() == result and closes <= result <= stood
+    }
+  } else {
+    fails :no_season
+  }
+
+  claim if fails { identical(self, old self) }
+
+  // No buyer loses an offer or any of its time, and only that can hold the close back.
+  claim identical(@book.open, old @book.open)
+  claim if succeeds {
+    (every _, offer in @book.open { offer.expires <= result })
+      and (result == closes or any _, offer in @book.open { offer.expires == result })
+  }
+
+  // It's no visitor and no request, and the guess covers the time that it did.
+  claim @opportunities == old @opportunities
+  claim if @traffic is some(after) and old @traffic is some(before) {
+    after.guess == before.guess
+      and after.visitors == before.visitors
+      and after.since == before.since
+      and after.until == before.until
+      and after.last_request == before.last_request
+  }
+
   edit traffic = @traffic else fail :no_season
   if closes > traffic.schedule.closes { fail :later_than_close }
   if closes <= traffic.schedule.season.opens { fail :not_after_opening }
@@ -501,6 +536,7 @@ spec fn Learner.counts_request(self, earlier: Learner, now: Moment, visitors: In
   after.visitors == before.visitors + visitors
     and after.guess == before.guess
     and after.since == before.since
+    and after.until == before.until
     and after.last_request == now
     and @opportunities == after.opportunities_at(now)
 }

@@ -74,14 +74,39 @@ pub fn Schedule.open_time_left(self, now: Moment) -> Duration {
 
 // Splits the weight from `since` to `until` at the two times between them.
 pub fn Schedule.split(self, since: Moment, now: Moment, closes: Moment, until: Moment) -> Split {
-  (a, b) = (@weight_after(since), @weight_after(now))
-  (c, d) = (@weight_after(closes), @weight_after(until))
-  (after_since, after_now) = (a.scaled_by(b, c, d), b.scaled_by(a, c, d))
-  Split {
-    whole: after_since.sub(d.scaled_by(a, b, c)),
-    passed: after_since.sub(after_now),
-    left: after_now.sub(c.scaled_by(a, b, d)),
-  }
+  proved require since <= now <= closes <= until
+
+  spec denominator = @weight_after(since).denominator * @weight_after(now).denominator
+    * @weight_after(closes).denominator * @weight_after(until).denominator
+
+  claim @weighs(since, until, result.whole.value(), denominator)
+  claim @weighs(since, now, result.passed.value(), denominator)
+  claim @weighs(now, closes, result.left.value(), denominator)
+
+  claim result.passed.value() >= 0 and 0 <= result.left.value() <= result.whole.value()
+
+  proof weight_never_grows(self, since, now)
+  proof weight_never_grows(self, now, closes)
+  proof weight_never_grows(self, closes, until)
+  differences(@weight_after(since), @weight_after(now), @weight_after(closes), @weight_after(until))
+}
+
+// Returns a − d, a − b and b − c.
+fn differences(a: Weight, b: Weight, c: Weight, d: Weight) -> Split {
+  proved require a.denominator > 0, b.denominator > 0, c.denominator > 0, d.denominator > 0
+  proved require a.is_at_least(b), b.is_at_least(c), c.is_at_least(d)
+
+  spec denominator = a.denominator * b.denominator * c.denominator * d.denominator
+
+  claim a.exceeds_by(d, result.whole.value(), denominator)
+  claim a.exceeds_by(b, result.passed.value(), denominator)
+  claim b.exceeds_by(c, result.left.value(), denominator)
+
+  claim result.passed.value() >= 0 and 0 <= result.left.value() <= result.whole.value()
+
+  (first, second) = (a.scaled_by(b, c, d), b.scaled_by(a, c, d))
+  (third, fourth) = (c.scaled_by(a, b, d), d.scaled_by(a, b, c))
+  Split { whole: first.sub(fourth), passed: first.sub(second), left: second.sub(third) }
 }
 
 // Returns this weight's numerator over the product of all four denominators.
@@ -132,14 +157,28 @@ spec fn Season.weight_from(self, index: Int) -> Int {
   @periods[index..].sum(period => period.weight)
 }
 
+// The weight after `from`, less the weight after `to`, is exactly this fraction.
+spec fn Schedule.weighs(self, from: Moment, to: Moment, numerator: Int, denominator: Int) -> Bool {
+  @weight_after(from).exceeds_by(@weight_after(to), numerator, denominator)
+}
+
+spec fn Weight.exceeds_by(self, other: Weight, numerator: Int, denominator: Int) -> Bool {
+  excess = @numerator.value() * other.denominator - other.numerator.value() * @denominator
+  numerator * @denominator * other.denominator == excess * denominator
+}
+
+spec fn Weight.is_at_least(self, other: Weight) -> Bool {
+  other.numerator.value() * @denominator <= @numerator.value() * other.denominator
+}
+
 // The weight that's still to come never grows with time.
-pub proof fn weight_never_grows(schedule: Schedule, early: Moment, late: Moment) {
+proof fn weight_never_grows(schedule: Schedule, early: Moment, late: Moment) {
   require early <= late
 
   spec before = schedule.weight_after(early)
   spec after = schedule.weight_after(late)
 
-  claim after.numerator.value() * before.denominator <= before.numerator.value() * after.denominator
+  claim before.is_at_least(after)
 
   (first, second) = (schedule.periods_ended(early), schedule.periods_ended(late))
   if second == schedule.season.periods.size { return }

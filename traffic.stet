@@ -56,13 +56,17 @@ pub fn Traffic.opportunities_at(self, now: Moment) -> Count {
   claim if now >= @schedule.closes { result == 0 }
   claim result <= 10 * @visitors + @guess
 
-  // s is 1 if the guess covers no weight, and otherwise it's 0 until the time that it's from.
-  spec parts = @schedule.split(@since, max(now, @since), max(@schedule.closes, @since), @until)
-
-  claim if parts.whole.value() <= 0 {
+  // s is 1 if the guess covers no weight, and otherwise it's 0 until the time that it's from. So s
+  // has reached c if that time or the present one is at or after the close.
+  claim if max(now, @since) >= @schedule.closes {
     result == 0
   } else {
-    follows_formula(result, @visitors, @guess, parts)
+    parts = @schedule.split(@since, max(now, @since), @schedule.closes, @until)
+    if parts.whole.value() == 0 {
+      result == 0
+    } else {
+      follows_formula(result, @visitors, @guess, parts)
+    }
   }
 
   from = max(now, @since)
@@ -88,10 +92,10 @@ fn opportunities_left(visitors: Size, guess: Size, weight: Split) -> Count {
   nearest.to_int() else panic("no more than the whole weight is left")
 }
 
-// The count is within a half of that formula, or of 0 if that's more. The formula's top and bottom
-// are multiplied here by ten times the whole weight.
+// The count is within a half of that formula, whose top and bottom are multiplied here by ten times
+// the whole weight.
 spec fn follows_formula(count: Int, visitors: Int, guess: Int, weight: Split) -> Bool {
-  top = (10 * visitors + guess) * max(weight.left.value(), 0)
+  top = (10 * visitors + guess) * weight.left.value()
   bottom = 10 * weight.passed.value() + weight.whole.value()
   (2 * count - 1) * bottom <= 2 * top < (2 * count + 1) * bottom
 }
