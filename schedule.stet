@@ -192,6 +192,7 @@ proof fn weight_never_grows(schedule: Schedule, early: Moment, late: Moment) {
   between = schedule.season.weight_from(second)
   prove between * before.denominator <= before.numerator.value()
 
+  // What's left of that period weighs no more than all of it.
   period = schedule.season.periods[second]
   left = (period.ends - late).micros()
   later = schedule.season.weight_from(second + 1)
