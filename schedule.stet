@@ -172,7 +172,7 @@ spec fn Weight.is_at_least(self, other: Weight) -> Bool {
 }
 
 // The weight that's still to come never grows with time.
-proof fn weight_never_grows(schedule: Schedule, early: Moment, late: Moment) {
+pub proof fn weight_never_grows(schedule: Schedule, early: Moment, late: Moment) {
   require early <= late
 
   spec before = schedule.weight_after(early)
