@@ -27,3 +27,29 @@ Three limits that the README already gives were seen too. The ladder 1, 10, 10,0
 
 ### What's called proved
 The README called it proved that every range allows for all the open offers being declined or accepted. In a copy whose `Book.evidence_after` ignored the open offers, all 150 claims were still proved, and tests/ranges.tests failed. So that part is only tested. No such slip was found for the other rules.
+
+## 2027-01-08, at c8fb3f1
+**No bug was found.** This review looked where the one above didn't. Times are in minutes.
+
+### What was tried
+The callers were in a separate project, and aren't committed.
+- On ladders of 2 to 12 prices, about 6,200 forecasts from 300 random sales agreed with a separate model on every estimate, range and expected leftover, and no mix of neighbors beat the plan. The sales had open and cut-short offers, answers that rise with price, revised stocks and guesses, moved closes and a clock that goes back.
+- In those sales, a development build and an optimized one gave identical answers. A quote's forecast equaled the next `forecast`, but for rounding of under 1e-12 when the close cut the offer short.
+- In nine markets of 6 to 100 prices, with smooth curves and cliffs, the final ranges held 88% to 99% of the true chances.
+- A sale to 2,000,000 people didn't slow down, and stayed under 1 MB.
+- Offers made by the real clock were accepted after a trip through JSON. The demo runs, and `stet release` passes in a copy.
+
+A JavaScript build wasn't tried, and what README.md calls proved wasn't checked again.
+
+### For the owner to decide
+Each of these was seen, and could hurt a user, but breaks no rule. The numbers go on from the list above, and "the usual market" is the same. Figures for markets are means over 24 seeds.
+
+9. **A learner that's restocked in small batches stops exploring, and can stay at a poor price.** Take the prices 10 to 60 with the chances 0.9, 0.8, 0.4, 0.4, 0.4 and 0.4, so that 60 is best. On each of 300 days, set the stock to leave 10 units and the opportunities to 10, and let 10 people come. It earned 70% of the ideal, against 99% when told of all 3,000 at the start. The last 1,000 offers were all at 20 for 14 seeds, and at 60 for just one. The README says that exploring fades, but not that a small revision hardly brings it back. Should it warn of that?
+10. **One person who keeps asking and declining can set the price.** At the opening of the usual market with a season, that reached the lowest price after 19 requests on average, and never more than 35. After 100 such requests, the sale to the real buyers earned 84% and left 35 seats, and the worst seed earned 49%. The same at halfway did no harm. The README says to ask for everyone who comes, but not to ask just once for each, so a page that asks on every reload is open to this.
+11. **A period of weight 0 hides the leftover that silent people cause,** since its time counts toward `tries` though nobody is expected. In the usual market with a lifetime of 10 and silent refusals, let all 600 come by 30. With one period that ends at 30, the halfway forecast is 66 left, and 66 are. Add a period of weight 0 until 100, and it's 4, while 67 are left. The weights are right in both. That follows the ticket. Should `tries` count only the time that has weight?
+12. **A rush that's faster than the answers loses most of a sale, even if everyone answers.** In the usual market, let all 600 come in the first minute, with weights that say so, and each answer after 2 of a lifetime of 10. It turned away 420, earned 30% and left 114 seats, against 99% for answers at once. The forecast showed it, but the README's advice to call `decline` was followed and wasn't enough.
+13. **The plainest way to close now is sometimes refused.** `seats.move_close(Clock.now(), Clock.now())` failed with `before_now` in about 3% of 100,000 tries, so it can pass a caller's tests and later leave a sale open. The README says that you can move the close to the present time, but not to read the clock just once.
+14. **A free level defeats the check for a forgotten `leftover_value`.** The prices 0, −1, −2 and −3 are accepted without it, where −1, −2 and −3 are refused. If nobody works for nothing, all 600 people are offered 0 and no task is done. With `leftover_value: -9`, nearly all 180 are.
+15. **A fine ladder with the default step can spend most of a sale getting to its price.** Take 501 prices from 1,000 to 6,000, a chance that falls evenly from 0.9 at 1,000 to 0 at 2,500, 180 units and 600 people. It earned 75%, or 52% with the default seed, and left 27 with 3 forecast at halfway. With `max_step: 25` it earned 96%. The README doesn't suggest a larger step for a long ladder.
+
+A limit that the README already gives was seen too: with their times stored in milliseconds, 999 of 1,000 offers made by the real clock were refused.
