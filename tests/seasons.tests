@@ -324,6 +324,29 @@ test "the close comes no earlier than the last open offer's expiry" {
   expect learner.offer(at(65)) is none
 }
 
+test "newcomers get no offer from the close that I asked for, though an open offer runs past it" {
+  var learner = Learner(usual)
+  offer = must_offer(edit learner, at(59))
+  expect learner.move_close(at(60), at(60)) == at(69)
+  expect learner.offer(at(60)) is none and learner.opportunities == 0
+  expect learner.offer(at(each(65, 68))) is none
+  expect learner.accept(offer, at(66)) == 50
+  expect learner.move_close(at(67), at(67)) fails :later_than_close
+}
+
+test "the count and the refusals go by my close, and offers expire by the answer" {
+  var learner = Learner(Terms { ..usual, lifetime: 60m })
+  first = must_offer(edit learner, at(49))
+  expect learner.move_close(at(60), at(50)) == at(100)
+  expect counts_at(edit learner, [50]) == [17]
+
+  second = must_offer(edit learner, at(55))
+  expect second.expires == at(100)
+  expect learner.move_close(at(70), at(55)) fails :later_than_close
+  expect learner.offer(at(60)) is none
+  expect learner.accept(first, at(99)) == 50 and learner.accept(second, at(99)) == 50
+}
+
 test "an offer that runs to the close holds it there until it's answered" {
   var learner = Learner(usual)
   offer = must_offer(edit learner, at(95))
