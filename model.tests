@@ -49,16 +49,17 @@ fn Calendar.season(self) -> Season {
   Season { opens, periods }
 }
 
-// A season's opening, and the close that stands.
-data Hours { opens: Moment, closes: Moment }
+// A season's opening, the close that stands, and the time that its offers expire by.
+data Hours { opens: Moment, closes: Moment, deadline: Moment }
 
 fn planned_hours(terms: Terms) -> Hours? {
   season = try terms.season
-  Hours { opens: season.opens, closes: try season.periods.last()?.ends }
+  closes = try season.periods.last()?.ends
+  Hours { opens: season.opens, closes, deadline: closes }
 }
 
 fn is_open(hours: Hours?, now: Moment) -> Bool {
-  if hours is some(Hours { opens, closes }) { opens <= now < closes } else { true }
+  if hours is some(Hours { opens, closes, .. }) { opens <= now < closes } else { true }
 }
 
 // What's happened since the opportunities were last given.
@@ -123,7 +124,7 @@ fn check_quote(quote: Quote, entries: [Entry], terms: Terms, hours: Hours?, now:
   expect terms.prices.has(quote.offer.price) and quote.offer.level == level
   expect quote.offer.price >= terms.leftover_value
   expect quote.offer.made == now
-  expect quote.offer.expires == min(now + terms.lifetime, hours?.closes else now + terms.lifetime)
+  expect quote.offer.expires == min(now + terms.lifetime, hours?.deadline else now + terms.lifetime)
   expect entries.all(entry => entry.offer.id != quote.offer.id)
   if entries.last() is some(previous) {
     expect (level - previous.offer.level).abs() <= terms.max_step
@@ -243,11 +244,14 @@ fn check_move(
     expect learner.move_close(wanted, now) fails :before_now
   } else {
     standing.closes = wanted
+    standing.deadline = wanted
     for entry in entries {
-      if entry.state == :open { standing.closes = max(standing.closes, entry.offer.expires) }
+      if entry.state == :open {
+        standing.deadline = max(standing.deadline, entry.offer.expires)
+      }
     }
 
-    expect learner.move_close(wanted, now) == standing.closes
+    expect learner.move_close(wanted, now) == standing.deadline
   }
 }
 

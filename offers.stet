@@ -393,6 +393,9 @@ pub fn Learner.move_close(edit self, closes: Moment, now: Moment) -> Moment fail
     fails :no_season
   }
 
+  // The sale ends when the seller said, whatever is open. `offer` and the count go by this close.
+  claim if succeeds { @close() == closes }
+
   claim if fails { identical(self, old self) }
 
   // No buyer loses an offer or any of its time, and only that can hold the close back.

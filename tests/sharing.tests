@@ -67,21 +67,23 @@ test "buyers who race the close get no sale at or after it" {
   })
 }
 
-// Waits up to two seconds, and asks to close a second later. Returns the close that it was told.
-fn close_early() -> Moment {
+// Waits up to two seconds, and asks to close a second later. Returns that close, and the answer.
+fn close_early() -> (Moment, Moment) {
   _ = tasks.sleep((1 + Sim.below(4)) * 500ms)
   now = Clock.now()
-  Seats.move_close(now + 1s, now)
+  (now + 1s, Seats.move_close(now + 1s, now))
 }
 
-test "buyers who race a move of the close get no sale at or after the one that stands" {
+test "buyers who race a move of the close get no offer from then on, and no sale from its answer" {
   simulate(only: [], () => {
     opens = Clock.now()
     with Seats = three_seats(Season { opens, periods: [Period { ends: opens + 1h, weight: 1 }] }) {
-      (bought, closes) = tasks.all(() => tasks.map_index(5, _ => buy()), () => close_early())
+      (bought, moved) = tasks.all(() => tasks.map_index(5, _ => buy()), () => close_early())
+      (closes, deadline) = moved
       sales = bought.flat_map(own => own)
       expect sales.size <= 3 and sales.size == Seats.accepted()
-      expect sales.all(sale => sale.paid == sale.offer.price and sale.at < closes)
+      expect sales.all(sale => sale.paid == sale.offer.price and sale.at < deadline)
+      expect sales.all(sale => sale.offer.made < closes)
     }
   })
 }
