@@ -1,7 +1,7 @@
 # Notes
 
 ## Open questions about the spec
-- **What should happen if I bring the close forward to before an open offer expires?** The ticket says that the season ends at the new close and offers expire by then, but rule 2 promises that buyer their price until the expiry that they were shown. Rule 2 is kept: the close comes forward only as far as the last expiry of an open offer, and the call answers with that time. So with an offer open until 65, asking for 60 answers 65, and the sale goes on until 65. Cutting such offers short would need you to change rule 2.
+None.
 
 ## Rules that must always hold
 1. I never promise more than I have: open and accepted offers together never exceed the stock.
@@ -15,7 +15,7 @@
 9. A yes sells only the very offer that it names, at that offer's price. An answer that doesn't match an open offer in every field changes nothing.
 10. The price never follows one choice of target for more than five offers.
 11. Every range allows for all the open offers being declined, and for all being accepted.
-12. No offer is made outside the season, or accepted at or after its close. If I've moved the close, that's the one that I was last told stands.
+12. No offer is made outside the season, so none at or after my close. None is accepted at or after the time that moving the close last answered, or the season's end if I haven't moved it. Moving the close never cuts an open offer short.
 13. Without a season, no rule about seasons changes any answer.
 14. If moving the close is refused, nothing changes.
 
@@ -38,6 +38,6 @@
 - Revising the opportunities in a season starts the visitors again from 0, and gives a guess for the weight from the last request for an offer or a forecast up to the close that stands then. That's the request that was made last, even if an earlier one had a later time. If there's no such weight, every later request counts 0 opportunities, whatever its time.
 - With a season, the expected leftover allows for the time that noes hold their units. An answer that's too late is a no that took until its offer's expiry, and an open offer isn't a no for this. The open time that's left runs up to the close that stands, and before the opening it's counted from the opening.
 - The close can be moved any number of times, also before the opening, and to the present time or to the close that stands. A move is refused if there's no season, or if the new close is later than the one that stands, isn't after the opening, or is before the present time. The first fault in that order is the one that's reported, and each goes by the close that I asked for.
-- A close that open offers held back stays where it is when they're answered, until I move it again.
+- When I move the close, it's the time that I asked for, and the visitors, the count, a revised guess, the tries and the refusal of a later close all go by it. The answer is that time or the last expiry of an open offer, whichever is later. New offers expire by the answer, which stays where it is when the open ones are answered, until I move the close again.
 - Moving the close keeps what's been learned, the weights, the guess, the visitors and `s`. The traffic after the close is lost: with `c` as the value of `s` at the close that stands, the count is `(visitors + guess / 10) × (c − s) / (s + 1/10)`, and never below 0.
 - Moving the close isn't a visitor or a request, and closes no offer. The count reads as before until the next request.

@@ -18,7 +18,7 @@ type Tally {
   // The sum of the times when the open offers with a full lifetime were made, in microseconds.
   made_total: i128 = 0,
 
-  // The open offers that the close cuts short, and the sum of their aging rates.
+  // The open offers that the deadline cuts short, and the sum of their aging rates.
   cut_short: Size = 0,
   rate_total: i128 = 0,
 }
@@ -44,7 +44,11 @@ pub StockPromised is Shown {
 
 pub type Book {
   pub readonly lifetime: Duration,
-  pub readonly closes: Moment?,
+
+  // In a season, every offer expires by this time. It's the close, or later if an open offer ran
+  // past a close that was brought forward.
+  pub readonly deadline: Moment?,
+
   pub readonly stock: Size,
   pub readonly accepted: Size = 0,
   pub readonly open: Map<Int, Offer> = Map(),
@@ -55,7 +59,7 @@ pub type Book {
   wait_total: i128 = 0,
 
   // The open offers by (made, id), so that finding the oldest or the newest doesn't visit the rest.
-  // All have one lifetime and one close, so they expire in this order too.
+  // All have one lifetime and one deadline, so they expire in this order too.
   timeline: SortedMap<(Moment, Int), ()> = SortedMap.new(),
 }
   claim @lifetime > 0s
@@ -64,7 +68,7 @@ pub type Book {
     id == offer.id and id <= @last_id and offer.level < @tallies.size
   }
   claim every _, offer in @open {
-    offer.expires == expiry(offer.made, @lifetime, @closes) and is_before(offer.made, @closes)
+    offer.expires == expiry(offer.made, @lifetime, @deadline) and is_before(offer.made, @deadline)
   }
   claim @timeline.is_valid()
   claim every id, offer in @open { @timeline.has((offer.made, id)) }
@@ -74,7 +78,7 @@ pub type Book {
   claim every method {
     @tallies.size == old @tallies.size and @lifetime == old @lifetime
   }
-  claim every method except [move_close] { @closes == old @closes }
+  claim every method except [move_deadline] { @deadline == old @deadline }
 
   // The curve is fitted to the tallies alone, so they have to agree with the offers.
   claim every level, tally in @tallies {
@@ -82,17 +86,17 @@ pub type Book {
   }
   claim every level, tally in @tallies {
     tally.made_total == @open.values().sum(offer => {
-      is_counted = offer.level == level and not offer.is_cut_short(@lifetime, @closes)
+      is_counted = offer.level == level and not offer.is_cut_short(@lifetime, @deadline)
       if is_counted { offer.made.micros() } else { 0 }
     })
   }
   claim every level, tally in @tallies {
     tally.cut_short == @open.values()
-      .count(offer => offer.level == level and offer.is_cut_short(@lifetime, @closes))
+      .count(offer => offer.level == level and offer.is_cut_short(@lifetime, @deadline))
   }
   claim every level, tally in @tallies {
     tally.rate_total == @open.values().sum(offer => {
-      is_counted = offer.level == level and offer.is_cut_short(@lifetime, @closes)
+      is_counted = offer.level == level and offer.is_cut_short(@lifetime, @deadline)
       if is_counted { offer.aging_rate() } else { 0 }
     })
   }
@@ -106,12 +110,12 @@ pub type Book {
     every level, tally in @tallies { tally.accepted == (old @tallies)[level].accepted }
   }
 
-pub fn Book.new(stock: Size, levels: Size, lifetime: Duration, closes: Moment? = none) -> Book {
+pub fn Book.new(stock: Size, levels: Size, lifetime: Duration, deadline: Moment? = none) -> Book {
   proved require lifetime > 0s
 
   claim every tally in result.tallies { tally.offers() == 0 }
 
-  Book { lifetime, closes, stock, tallies: List.filled(levels, Tally {}) }
+  Book { lifetime, deadline, stock, tallies: List.filled(levels, Tally {}) }
 }
 
 pub fn Book.levels(self) -> Size { @tallies.size }
@@ -128,32 +132,32 @@ pub fn Book.set_stock(edit self, stock: Size) fails StockPromised {
   @stock = stock
 }
 
-// Brings the close as near to `wanted` as it can come without cutting an open offer short, and
+// Brings the deadline as near to `wanted` as it can come without cutting an open offer short, and
 // returns it. So each open offer keeps its expiry, and its place in the tallies.
-pub fn Book.move_close(edit self, wanted: Moment) -> Moment {
-  proved require @closes is some(end) and wanted <= end
+pub fn Book.move_deadline(edit self, wanted: Moment) -> Moment {
+  proved require @deadline is some(end) and wanted <= end
 
-  claim @closes == result and old @closes is some(before) and wanted <= result <= before
+  claim @deadline == result and old @deadline is some(before) and wanted <= result <= before
   claim every _, offer in @open { offer.expires <= result }
   claim result == wanted or any _, offer in @open { offer.expires == result }
-  claim identical(self, Book { ..old self, closes: @closes })
+  claim identical(self, Book { ..old self, deadline: @deadline })
 
-  var closes = wanted
+  var deadline = wanted
   if @timeline.last() is some(newest) {
     offer = @open.get(newest.key.1) else panic("only open offers are on the timeline")
-    closes = max(wanted, offer.expires)
+    deadline = max(wanted, offer.expires)
   }
 
-  @closes = closes
-  closes
+  @deadline = deadline
+  deadline
 }
 
 // Holds a unit for a new offer.
 pub fn Book.add(edit self, level: Size, price: Int, now: Moment) -> Offer {
-  require @free() > 0, level < @levels(), is_before(now, @closes)
+  require @free() > 0, level < @levels(), is_before(now, @deadline)
 
   claim result
-    == Offer { id: @last_id, level, price, made: now, expires: expiry(now, @lifetime, @closes) }
+    == Offer { id: @last_id, level, price, made: now, expires: expiry(now, @lifetime, @deadline) }
   claim @last_id == old @last_id + 1
   claim @open.get(result.id) == result
   claim every other: Int {
@@ -166,10 +170,17 @@ pub fn Book.add(edit self, level: Size, price: Int, now: Moment) -> Offer {
   }
 
   @last_id += 1
-  offer = Offer { id: @last_id, level, price, made: now, expires: expiry(now, @lifetime, @closes) }
+  offer = Offer {
+    id: @last_id,
+    level,
+    price,
+    made: now,
+    expires: expiry(now, @lifetime, @deadline),
+  }
+
   @open[offer.id] = offer
   _ = @timeline.put((offer.made, offer.id), ())
-  @tallies[level].add_open(offer, offer.is_cut_short(@lifetime, @closes))
+  @tallies[level].add_open(offer, offer.is_cut_short(@lifetime, @deadline))
   offer
 }
 
@@ -228,12 +239,12 @@ pub fn Book.evidence(self, now: Moment) -> List<Evidence> {
   var waiting = copy @tallies
   for entry in @timeline.iter().greater_than((now, Int.max_value())) {
     offer = @open.get(entry.key.1) else panic("only open offers are on the timeline")
-    waiting[offer.level].remove_open(offer, offer.is_cut_short(@lifetime, @closes))
+    waiting[offer.level].remove_open(offer, offer.is_cut_short(@lifetime, @deadline))
   }
 
   List.filled_by(@tallies.size, level => {
     tally = @tallies[level]
-    silent = min(waiting[level].lives_passed(now, @lifetime, @closes), F64(tally.open))
+    silent = min(waiting[level].lives_passed(now, @lifetime, @deadline), F64(tally.open))
     Evidence {
       yeses: F64(tally.accepted),
       noes: F64(tally.declined) + silent,
@@ -262,18 +273,18 @@ pub fn Book.mean_wait(self) -> F64 {
   if noes == 0 { F64(@lifetime.micros()) } else { F64(@wait_total) / F64(noes) }
 }
 
-fn is_before(now: Moment, closes: Moment?) -> Bool {
-  if closes is some(end) { now < end } else { true }
+fn is_before(now: Moment, deadline: Moment?) -> Bool {
+  if deadline is some(end) { now < end } else { true }
 }
 
-fn expiry(made: Moment, lifetime: Duration, closes: Moment?) -> Moment {
-  if closes is some(end) { min(made + lifetime, end) } else { made + lifetime }
+fn expiry(made: Moment, lifetime: Duration, deadline: Moment?) -> Moment {
+  if deadline is some(end) { min(made + lifetime, end) } else { made + lifetime }
 }
 
 fn Offer.has_expired(self, now: Moment) -> Bool { now >= @expires }
 
-fn Offer.is_cut_short(self, lifetime: Duration, closes: Moment?) -> Bool {
-  closes is some(end) and end - @made < lifetime
+fn Offer.is_cut_short(self, lifetime: Duration, deadline: Moment?) -> Bool {
+  deadline is some(end) and end - @made < lifetime
 }
 
 // The share of its life that passes in each microsecond, out of `whole_life`. It's rounded up, so
@@ -304,10 +315,10 @@ fn Tally.remove_open(edit self, offer: Offer, is_cut_short: Bool) {
 }
 
 // Adds up the share of each open offer's life that has passed. None may have been made after `now`.
-fn Tally.lives_passed(self, now: Moment, lifetime: Duration, closes: Moment?) -> F64 {
+fn Tally.lives_passed(self, now: Moment, lifetime: Duration, deadline: Moment?) -> F64 {
   waited = i128(@open - @cut_short) * now.micros() - @made_total
   of_full_lives = F64(waited) / F64(lifetime.micros())
-  end = closes else return of_full_lives
+  end = deadline else return of_full_lives
 
   // Those that are cut short all have the same time left, so one product gives what's left of all
   // their lives.
@@ -322,7 +333,7 @@ fn Book.close(edit self, offer: Offer, is_accepted: Bool, now: Moment) {
   _ = @timeline.remove((offer.made, offer.id))
 
   edit tally = @tallies[offer.level]
-  tally.remove_open(offer, offer.is_cut_short(@lifetime, @closes))
+  tally.remove_open(offer, offer.is_cut_short(@lifetime, @deadline))
   if is_accepted {
     tally.accepted += 1
     @accepted += 1

@@ -125,7 +125,11 @@ pub type Learner {
   pub readonly opportunities: Count,
 }
   claim @book.levels() == @ladder.prices.size
-  claim @book.closes == @close()
+  claim if @close() is some(closes) {
+    @book.deadline is some(deadline) and closes <= deadline
+  } else {
+    @book.deadline is none
+  }
   claim @can_offer(@ladder.prices.size - 1)
   claim if @level is some(level) { @can_offer(level) }
   claim if @target is some(target) { @can_offer(target) }
@@ -154,7 +158,9 @@ pub type Learner {
   }
   claim every pub method except [accept] { @accepted() == old @accepted() }
   claim every pub method except [set_stock] { @stock() == old @stock() }
-  claim every pub method except [move_close] { @close() == old @close() }
+  claim every pub method except [move_close] {
+    @close() == old @close() and @book.deadline == old @book.deadline
+  }
 
   // No call alters an open offer, and no id is used again once its offer has closed.
   claim every pub method {
@@ -180,6 +186,7 @@ pub fn Learner.new(terms: Terms, seed: Int = 0) -> Learner fails BadTerms {
       and result.leftover_value == terms.leftover_value
       and result.season() == terms.season
       and result.close() == terms.season?.periods.last()?.ends
+      and result.book.deadline == result.close()
       and result.opportunities == terms.opportunities
       and result.stock() == terms.stock
       and result.open() == 0
@@ -233,7 +240,7 @@ pub fn Learner.offer(edit self, now: Moment) -> Quote? {
       and offer.id == @book.last_id
       and @book.open.get(offer.id) == offer
       and offer.made == now
-      and offer.expires == min(now + @book.lifetime, @close() else now + @book.lifetime)
+      and offer.expires == min(now + @book.lifetime, @book.deadline else now + @book.lifetime)
       and @describes_ladder(forecast.curve)
       and just_holds(forecast.curve, @estimates_after(false), @estimates_after(true))
       and @can_follow(forecast.plan)
@@ -308,8 +315,8 @@ pub fn Learner.accept(edit self, offer: Offer, now: Moment) -> Int fails NotOpen
   // A buyer pays the price that they were shown.
   claim if succeeds { result == offer.price }
 
-  // Nothing is sold at or after the close.
-  claim if succeeds and @close() is some(closes) { now < closes }
+  // Nothing is sold at or after the season's end, or the time that `move_close` last returned.
+  claim if succeeds and @book.deadline is some(deadline) { now < deadline }
   claim if succeeds and @season() is some(season) {
     season.periods.any(period => now < period.ends)
   }
@@ -376,8 +383,8 @@ pub fn Learner.set_stock(edit self, stock: Size, now: Moment) fails StockPromise
   @book.set_stock(stock)
 }
 
-// Brings the season's close forward, and returns the close that now stands. That's later than
-// `closes` if an open offer expires later, since its buyer was promised the price until then.
+// Brings the season's close forward, and returns the time that every offer expires by. That's later
+// than `closes` if an open offer expires later, since its buyer was promised the price until then.
 pub fn Learner.move_close(edit self, closes: Moment, now: Moment) -> Moment fails BadClose {
   claim if @season() is some(season) and old @close() is some(stood) {
     if closes > stood {
@@ -387,7 +394,7 @@ pub fn Learner.move_close(edit self, closes: Moment, now: Moment) -> Moment fail
     } else if closes < now {
       fails :before_now
     } else {
-      succeeds and @close() == result and closes <= result <= stood
+      succeeds
     }
   } else {
     fails :no_season
@@ -398,8 +405,12 @@ pub fn Learner.move_close(edit self, closes: Moment, now: Moment) -> Moment fail
 
   claim if fails { identical(self, old self) }
 
-  // No buyer loses an offer or any of its time, and only that can hold the close back.
+  // No buyer loses an offer or any of its time, and only that can make the answer later.
   claim identical(@book.open, old @book.open)
+  claim if succeeds {
+    @book.deadline == result and old @book.deadline is some(before) and closes <= result <= before
+  }
+
   claim if succeeds {
     (every _, offer in @book.open { offer.expires <= result })
       and (result == closes or any _, offer in @book.open { offer.expires == result })
@@ -420,9 +431,8 @@ pub fn Learner.move_close(edit self, closes: Moment, now: Moment) -> Moment fail
   if closes <= traffic.schedule.season.opens { fail :not_after_opening }
   if closes < now { fail :before_now }
 
-  stands = @book.move_close(closes)
-  traffic.move_close(stands)
-  stands
+  traffic.move_close(closes)
+  @book.move_deadline(closes)
 }
 
 pub fn Learner.stock(self) -> Size { @book.stock }

@@ -47,7 +47,8 @@ fn run(title: Str, terms: Terms, early_close: Moment? = none) {
   check(with_many <= with_few * 4, "open offers don't slow the next one down")
 
   if terms.season is not none {
-    check(learner.move_close(now, now) == open[stock - 1].expires, "open offers hold the close")
+    check(learner.move_close(now, now) == open[stock - 1].expires, "no offer is cut short")
+    check(learner.offer(now) is none, "there's no offer after the close")
   }
 
   for n in 1..stock by 2 {

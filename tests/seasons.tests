@@ -311,13 +311,14 @@ test "a close that can't be moved is refused, and each fault has its own message
   expect Set.of(BadClose.all.map(fault => "{fault}")).size == BadClose.all.size
 }
 
-test "the close comes no earlier than the last open offer's expiry" {
+test "the answer is no earlier than the last open offer's expiry" {
   var learner = Learner(usual)
   last = must_offer(edit learner, at(55))
   _ = must_offer(edit learner, at(52))
-  expect learner.move_close(at(each(56, 60, 65)), at(56)) == at(65)
+  closes = at(each(56, 60, 65))
+  expect learner.move_close(closes, at(56)) == at(65)
 
-  late = must_offer(edit learner, at(62))
+  late = must_offer(edit learner, closes - 1us)
   expect late.expires == at(65)
   expect learner.accept(last, at(65) - 1us) == 50
   expect learner.accept(late, at(65)) fails NotOpen { id: late.id }
@@ -347,7 +348,7 @@ test "the count and the refusals go by my close, and offers expire by the answer
   expect learner.accept(first, at(99)) == 50 and learner.accept(second, at(99)) == 50
 }
 
-test "an offer that runs to the close holds it there until it's answered" {
+test "an offer that runs to the close holds the answer there until it's answered" {
   var learner = Learner(usual)
   offer = must_offer(edit learner, at(95))
   now = at(each(96, 20))
@@ -356,7 +357,7 @@ test "an offer that runs to the close holds it there until it's answered" {
   expect learner.move_close(now, now) == now
 }
 
-test "an offer that has expired unseen doesn't hold the close back" {
+test "an offer that has expired unseen doesn't hold the answer back" {
   var learner = Learner(usual)
   _ = must_offer(edit learner, at(20))
   now = at(each(30, 40))
