@@ -220,6 +220,21 @@ test "until the first no, each try takes a lifetime, and only open time counts" 
   expect leftover_at(edit learner, each(0, 80)) == "5.00"
 }
 
+test "a forecast for a later time counts expired offers as noes, but leaves them open" {
+  var learner = Learner(Terms { ..usual, stock: 10 })
+  made = List.filled_by(10, _ => must_offer(edit learner, at(0)))
+  expect learner.forecast(at(60)).curve[0].chance.to_fixed(2) == "0.05"
+  expect leftover_at(edit learner, 60) == "8.30"
+  expect learner.open() == 10
+
+  expect learner.accept(made[0], at(1)) == 50
+  expect learner.forecast(at(60)).curve[0].chance.to_fixed(2) == "0.14"
+  expect leftover_at(edit learner, 60) == "5.01"
+
+  expect learner.offer(at(10)) is not none and learner.open() == 1
+  expect learner.accept(made[1], at(9)) fails NotOpen { id: 2 }
+}
+
 const market = Terms { ..usual, prices: [10, 20, 30, 40, 50, 60], stock: 180 }
 const true_chances = [0.9, 0.75, 0.6, 0.4, 0.2, 0.1]
 
