@@ -341,8 +341,9 @@ fn check_calls(take terms: Terms, seed: Int, calls: [Call]) {
         expect learner.decline(altered, now) fails NotOpen { id: altered.id }
       }
       :forecast => {
-        expire(edit entries, now)
-        check_forecast(learner.forecast(now), entries, terms, hours, now)
+        var seen = copy entries
+        expire(edit seen, now)
+        check_forecast(learner.forecast(now), seen, terms, hours, now)
       }
       :wait(seconds) => now += seconds * 1s
       :set_stock(wanted) => {

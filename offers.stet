@@ -156,6 +156,11 @@ pub type Learner {
   claim every pub method except [offer, forecast, set_opportunities, move_close] {
     @opportunities == old @opportunities and identical(@traffic, old @traffic)
   }
+
+  // Only these may close an offer, or change the stock or what's been learned.
+  claim every pub method except [offer, accept, decline, set_stock, move_close] {
+    identical(@book, old @book)
+  }
   claim every pub method except [accept] { @accepted() == old @accepted() }
   claim every pub method except [set_stock] { @stock() == old @stock() }
   claim every pub method except [move_close] {
