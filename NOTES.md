@@ -14,10 +14,11 @@ None.
 8. I never sell at a loss: no price below `leftover_value` is offered or planned, not even on the way to another.
 9. A yes sells only the very offer that it names, at that offer's price. An answer that doesn't match an open offer in every field changes nothing.
 10. The price never follows one choice of target for more than five offers.
-11. Every range allows for all the open offers being declined, and for all being accepted.
+11. Every range allows for all the open offers being declined, and for all that haven't expired being accepted.
 12. No offer is made outside the season, so none at or after my close. None is accepted at or after the time that moving the close last answered, or the season's end if I haven't moved it. Moving the close never cuts an open offer short.
 13. Without a season, no rule about seasons changes any answer.
 14. If moving the close is refused, nothing changes.
+15. Asking for a forecast, for any time, changes no later offer, sale or forecast.
 
 ## Other rules
 - Prices may be given in any order, and a repeated one counts once.
@@ -26,7 +27,7 @@ None.
 - Offers aren't held back, even when the top price would sell out early.
 - The first offer may be at any level. After that the step is from the latest offer, whatever became of it.
 - An offer can't be accepted at the very moment when it expires, and can't be withdrawn before then.
-- `offer`, `forecast` and `set_stock` close every offer that has expired. An answer that's too late closes just its own, as a no. A closed offer stays closed even if the clock goes back.
+- `offer` and `set_stock` close every offer that has expired, and until then it counts among the open ones. A forecast closes none, but its figures treat one that has expired by its time as a no that took until its expiry. An answer that's too late closes just its own, as a no. A closed offer stays closed even if the clock goes back.
 - An open offer counts as a no by the share of its own life that has passed, which the close may have cut short, until it's answered, however long other answers have taken. If the clock goes back to before it was made, that share is 0.
 - Without a season, a call of `offer` that returns none still uses up an opportunity.
 - When the expected opportunities have run out, offers go on, and each is treated as the last. Without a season, there's then no more exploring.
@@ -36,7 +37,7 @@ None.
 - A visitor is any request for an offer in the open season, even when no unit is free. Each request for an offer or a forecast, in the season or outside it, works out the count of opportunities for its own time. A count that ends in exactly a half is rounded up.
 - With a season, an offer is chosen for one more opportunity than the count, and its forecast uses the count.
 - Revising the opportunities in a season starts the visitors again from 0, and gives a guess for the weight from the last request for an offer or a forecast up to the close that stands then. That's the request that was made last, even if an earlier one had a later time. If there's no such weight, every later request counts 0 opportunities, whatever its time.
-- With a season, the expected leftover allows for the time that noes hold their units. An answer that's too late is a no that took until its offer's expiry, and an open offer isn't a no for this. The open time that's left runs up to the close that stands, and before the opening it's counted from the opening.
+- With a season, the expected leftover allows for the time that noes hold their units. An answer that's too late is a no that took until its offer's expiry, and an offer that's still running isn't a no for this. The open time that's left runs up to the close that stands, and before the opening it's counted from the opening.
 - The close can be moved any number of times, also before the opening, and to the present time or to the close that stands. A move is refused if there's no season, or if the new close is later than the one that stands, isn't after the opening, or is before the present time. The first fault in that order is the one that's reported, and each goes by the close that I asked for.
 - When I move the close, it's the time that I asked for, and the visitors, the count, a revised guess, the tries and the refusal of a later close all go by it. The answer is that time or the last expiry of an open offer, whichever is later. New offers expire by the answer, which stays where it is when the open ones are answered, until I move the close again.
 - Moving the close keeps what's been learned, the weights, the guess, the visitors and `s`. The traffic after the close is lost: with `c` as the value of `s` at the close that stands, the count is `(visitors + guess / 10) × (c − s) / (s + 1/10)`, and never below 0.

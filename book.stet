@@ -15,6 +15,9 @@ type Tally {
   declined: Size = 0,
   open: Size = 0,
 
+  // The sum of the times that the noes took, in microseconds.
+  wait_total: i128 = 0,
+
   // The sum of the times when the open offers with a full lifetime were made, in microseconds.
   made_total: i128 = 0,
 
@@ -54,9 +57,6 @@ pub type Book {
   pub readonly open: Map<Int, Offer> = Map(),
   pub readonly last_id: Int = 0,
   tallies: List<Tally>,
-
-  // The sum of the times that the noes took, in microseconds.
-  wait_total: i128 = 0,
 
   // The open offers by (made, id), so that finding the oldest or the newest doesn't visit the rest.
   // All have one lifetime and one deadline, so they expire in this order too.
@@ -228,22 +228,39 @@ pub fn Book.expire(edit self, now: Moment) {
   }
 }
 
+// Returns the tallies that `expire` would leave, but closes no offer. Of the offers that are still
+// running, it visits only the oldest.
+fn Book.tallies_at(self, now: Moment) -> List<Tally> {
+  claim result.size == @levels()
+
+  var tallies = copy @tallies
+  for entry in @timeline.iter() {
+    offer = @open.get(entry.key.1) else panic("only open offers are on the timeline")
+    if not offer.has_expired(now) { break }
+    tallies[offer.level].close(offer, offer.is_cut_short(@lifetime, @deadline), false, now)
+  }
+
+  tallies
+}
+
 // Returns each level's evidence. A yes often comes at once and a no only by expiry, so the answers
 // alone would make every price look too good. An open offer therefore counts as a no by the share
 // of its own life that has passed.
 pub fn Book.evidence(self, now: Moment) -> List<Evidence> {
   claim result.size == @levels()
 
+  tallies = @tallies_at(now)
+
   // If the clock has gone back, some offers were made after `now`. They haven't waited at all, so
   // this takes them out of the sums.
-  var waiting = copy @tallies
+  var waiting = copy tallies
   for entry in @timeline.iter().greater_than((now, Int.max_value())) {
     offer = @open.get(entry.key.1) else panic("only open offers are on the timeline")
     waiting[offer.level].remove_open(offer, offer.is_cut_short(@lifetime, @deadline))
   }
 
-  List.filled_by(@tallies.size, level => {
-    tally = @tallies[level]
+  List.filled_by(tallies.size, level => {
+    tally = tallies[level]
     silent = min(waiting[level].lives_passed(now, @lifetime, @deadline), F64(tally.open))
     Evidence {
       yeses: F64(tally.accepted),
@@ -253,11 +270,12 @@ pub fn Book.evidence(self, now: Moment) -> List<Evidence> {
   })
 }
 
-// Returns the evidence that each level would have if every open offer got this answer now.
-pub fn Book.evidence_after(self, is_accepted: Bool) -> List<Evidence> {
+// Returns the evidence that each level would have if every open offer got this answer now. It's too
+// late for one that has expired, which is a no either way.
+pub fn Book.evidence_after(self, is_accepted: Bool, now: Moment) -> List<Evidence> {
   claim result.size == @levels()
 
-  @tallies.map(tally => {
+  @tallies_at(now).map(tally => {
     if is_accepted {
       Evidence { yeses: F64(tally.accepted + tally.open), noes: F64(tally.declined) }
     } else {
@@ -268,9 +286,11 @@ pub fn Book.evidence_after(self, is_accepted: Bool) -> List<Evidence> {
 
 // Returns the mean time that a no has held its unit, in microseconds. Until the first no, it's the
 // lifetime.
-pub fn Book.mean_wait(self) -> F64 {
-  noes = @tallies.sum(tally => tally.declined)
-  if noes == 0 { F64(@lifetime.micros()) } else { F64(@wait_total) / F64(noes) }
+pub fn Book.mean_wait(self, now: Moment) -> F64 {
+  tallies = @tallies_at(now)
+  noes = tallies.sum(tally => tally.declined)
+  waited = tallies.sum(tally => tally.wait_total)
+  if noes == 0 { F64(@lifetime.micros()) } else { F64(waited) / F64(noes) }
 }
 
 fn is_before(now: Moment, deadline: Moment?) -> Bool {
@@ -314,6 +334,16 @@ fn Tally.remove_open(edit self, offer: Offer, is_cut_short: Bool) {
   }
 }
 
+fn Tally.close(edit self, offer: Offer, is_cut_short: Bool, is_accepted: Bool, now: Moment) {
+  @remove_open(offer, is_cut_short)
+  if is_accepted {
+    @accepted += 1
+  } else {
+    @declined += 1
+    @wait_total += max(min(now, offer.expires) - offer.made, 0s).micros()
+  }
+}
+
 // Adds up the share of each open offer's life that has passed. None may have been made after `now`.
 fn Tally.lives_passed(self, now: Moment, lifetime: Duration, deadline: Moment?) -> F64 {
   waited = i128(@open - @cut_short) * now.micros() - @made_total
@@ -331,16 +361,8 @@ fn Book.close(edit self, offer: Offer, is_accepted: Bool, now: Moment) {
 
   @open.swap_remove(offer.id)
   _ = @timeline.remove((offer.made, offer.id))
-
-  edit tally = @tallies[offer.level]
-  tally.remove_open(offer, offer.is_cut_short(@lifetime, @deadline))
-  if is_accepted {
-    tally.accepted += 1
-    @accepted += 1
-  } else {
-    tally.declined += 1
-    @wait_total += max(min(now, offer.expires) - offer.made, 0s).micros()
-  }
+  @tallies[offer.level].close(offer, offer.is_cut_short(@lifetime, @deadline), is_accepted, now)
+  if is_accepted { @accepted += 1 }
 }
 
 spec fn Tally.offers(self) -> Int { @accepted + @declined + @open }

@@ -9,7 +9,8 @@ test "an accepted offer keeps its unit, and a declined one frees it" {
   expect book.answer(first, true, at(1)) succeeds
   expect book.answer(second, false, at(1)) succeeds
   expect book.free() == 1
-  expect book.tallies == [Tally { accepted: 1 }, Tally {}, Tally { declined: 1 }]
+  expect book.tallies
+    == [Tally { accepted: 1 }, Tally {}, Tally { declined: 1, wait_total: 1_000_000 }]
 }
 
 test "an offer is answered only once" {
@@ -25,7 +26,7 @@ test "an offer can be accepted up to its expiry, but not at it" {
   in_time = book.add(0, 10, at(0))
   expect book.answer(late, true, at(60)) fails NotOpen { id: late.id }
   expect book.answer(in_time, true, at(60) - 1us) succeeds
-  expect book.tallies == [Tally { accepted: 1, declined: 1 }]
+  expect book.tallies == [Tally { accepted: 1, declined: 1, wait_total: 60_000_000 }]
 }
 
 test "an offer with a distant expiry doesn't keep later offers from expiring" {
@@ -130,17 +131,17 @@ test "the open offers count as the sum of the shares of their lives that have pa
 test "a no's wait runs to its decline or its expiry, and is never below 0" {
   var book = Book(5, 2, 60s, at(100))
   book.answer(book.add(0, 10, at(0)), true, at(7))
-  expect book.mean_wait() == 60e6
+  expect book.mean_wait(at(0)) == 60e6
 
   book.answer(book.add(0, 10, at(0)), false, at(20))
-  expect book.mean_wait() == 20e6
+  expect book.mean_wait(at(0)) == 20e6
   book.answer(book.add(1, 20, at(50)), false, at(0))
-  expect book.mean_wait() == 10e6
+  expect book.mean_wait(at(0)) == 10e6
 
   // These two are cut short by the close, and are seen to have expired long after it.
   expect book.answer(book.add(0, 10, at(60)), each(true, false), at(500)) fails NotOpen { .. }
   _ = book.add(1, 20, at(96))
-  expect book.mean_wait() == 20e6
+  expect book.mean_wait(at(99)) == 20e6 and book.mean_wait(at(500)) == 16e6
   book.expire(at(500))
-  expect book.mean_wait() == 16e6
+  expect book.mean_wait(at(99)) == 16e6
 }

@@ -89,7 +89,8 @@ pub BadClose is Shown {
 }
 
 // The chance that an offer at this price is accepted. The range is the narrowest that holds that
-// estimate, the 90% range if every open offer were declined, and the one if each were accepted.
+// estimate, the 90% range if every open offer were declined, and the one if each that hasn't
+// expired were accepted.
 pub data Point { price: Int, chance: Chance, low: Chance, high: Chance }
 
 pub data Forecast {
@@ -247,7 +248,7 @@ pub fn Learner.offer(edit self, now: Moment) -> Quote? {
       and offer.made == now
       and offer.expires == min(now + @book.lifetime, @book.deadline else now + @book.lifetime)
       and @describes_ladder(forecast.curve)
-      and just_holds(forecast.curve, @estimates_after(false), @estimates_after(true))
+      and just_holds(forecast.curve, @estimates_after(false, now), @estimates_after(true, now))
       and @can_follow(forecast.plan)
   } else {
     @level == old @level
@@ -348,16 +349,14 @@ pub fn Learner.decline(edit self, offer: Offer, now: Moment) fails NotOpen {
   @book.answer(offer, false, now)
 }
 
-// Closes the offers that have expired, and returns the forecast without using an opportunity. With
-// a season, it first counts the opportunities afresh.
+// Returns the forecast for any time, in which an offer that has expired by then counts as a no. It
+// closes no offer and uses no opportunity. With a season, it first counts the opportunities afresh.
 pub fn Learner.forecast(edit self, now: Moment) -> Forecast {
   claim @describes_ladder(result.curve) and @can_follow(result.plan)
-  claim just_holds(result.curve, @estimates_after(false), @estimates_after(true))
-  claim @closes_just_the_expired(old self, now)
+  claim just_holds(result.curve, @estimates_after(false, now), @estimates_after(true, now))
   claim if @season() is none { @opportunities == old @opportunities }
   claim @counts_request(old self, now, 0)
 
-  @book.expire(now)
   if edit @traffic is some(traffic) { @opportunities = traffic.look(now) }
   @forecast_from(Belief(@book.evidence(now)).estimates(), now)
 }
@@ -446,7 +445,7 @@ pub fn Learner.stock(self) -> Size { @book.stock }
 pub fn Learner.accepted(self) -> Size { @book.accepted }
 
 // The count of open offers. One that has expired is counted until it's answered, or until the next
-// `offer`, `forecast` or `set_stock`.
+// `offer` or `set_stock`.
 pub fn Learner.open(self) -> Size { @book.open.size }
 
 // Without a season, a sale is always open.
@@ -501,14 +500,14 @@ fn Learner.outlook(self, now: Moment) -> Outlook {
 fn Learner.forecast_from(self, estimates: [Estimate], now: Moment) -> Forecast {
   claim result.curve.size == estimates.size
   claim every level, point in result.curve { point.chance == estimates[level].chance }
-  claim just_holds(result.curve, @estimates_after(false), @estimates_after(true))
+  claim just_holds(result.curve, @estimates_after(false, now), @estimates_after(true, now))
 
   chances = estimates.map(estimate => estimate.chance)
   outlook = @outlook(now)
   plan = @plan_for(chances, outlook)
 
   // Nobody can know how the open offers will end, so each range allows for both extremes.
-  (if_declined, if_accepted) = (@estimates_after(false), @estimates_after(true))
+  (if_declined, if_accepted) = (@estimates_after(false, now), @estimates_after(true, now))
   points = List.filled_by(estimates.size, level => {
     chance = chances[level]
     low = min(chance, min(if_declined[level].low, if_accepted[level].low))
@@ -528,13 +527,13 @@ fn Learner.forecast_from(self, estimates: [Estimate], now: Moment) -> Forecast {
 // many times before the close. There's no such limit without a season, or if noes take no time.
 fn Learner.tries_left(self, now: Moment) -> F64? {
   time_left = try @traffic?.schedule.open_time_left(now)
-  wait = @book.mean_wait()
+  wait = @book.mean_wait(now)
   if wait == 0.0 { none } else { max(F64(time_left.micros()) / wait, 1.0) }
 }
 
 // Returns the estimates that there would be if every open offer got this answer now.
-fn Learner.estimates_after(self, is_accepted: Bool) -> List<Estimate> {
-  Belief(@book.evidence_after(is_accepted)).estimates()
+fn Learner.estimates_after(self, is_accepted: Bool, now: Moment) -> List<Estimate> {
+  Belief(@book.evidence_after(is_accepted, now)).estimates()
 }
 
 spec fn Learner.season(self) -> Season? { @traffic?.schedule.season }

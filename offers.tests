@@ -144,9 +144,10 @@ test "failures say what went wrong" {
 
 test "looking at the forecast changes none of the offers that follow" {
   var watched = Learner(seats(30, 60), each(0..3)), unwatched = copy watched
+  ahead = each(0m, 60m, -60m)
   for minute in 0..40 {
     now = start + minute * 1m
-    _ = watched.forecast(now)
+    _ = watched.forecast(now + ahead)
     expect watched.must_offer(now) == unwatched.must_offer(now)
   }
 
@@ -156,10 +157,10 @@ test "looking at the forecast changes none of the offers that follow" {
 test "an offer that was seen to have expired stays closed when the clock goes back" {
   var learner = Learner(seats(5, 50))
   offer = learner.must_offer(start).offer
-  match each(0..3) {
-    0 => _ = learner.offer(offer.expires)
-    1 => _ = learner.forecast(offer.expires)
-    else => learner.set_stock(5, offer.expires)
+  if each(true, false) {
+    _ = learner.offer(offer.expires)
+  } else {
+    learner.set_stock(5, offer.expires)
   }
 
   expect learner.accept(offer, start) fails NotOpen { id: offer.id }

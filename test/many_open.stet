@@ -25,6 +25,17 @@ fn time_per_offer(edit learner: Learner, now: Moment) -> Duration {
   best
 }
 
+fn time_per_forecast(edit learner: Learner, now: Moment) -> Duration {
+  var best = 1h
+  for _ in 0..200 {
+    began = Clock.monotonic()
+    _ = learner.forecast(now)
+    best = min(best, Clock.monotonic() - began)
+  }
+
+  best
+}
+
 fn run(title: Str, terms: Terms, early_close: Moment? = none) {
   var learner = Learner(terms)
   if early_close is some(closes) {
@@ -32,6 +43,7 @@ fn run(title: Str, terms: Terms, early_close: Moment? = none) {
   }
 
   with_few = time_per_offer(edit learner, start)
+  with_none = time_per_forecast(edit learner, start)
 
   var open = List<Offer>()
   for n in 0..stock {
@@ -45,6 +57,7 @@ fn run(title: Str, terms: Terms, early_close: Moment? = none) {
   with_many = time_per_offer(edit learner, now)
   Console.print("{title}, an offer takes {with_few} with one open, and {with_many} with {stock}")
   check(with_many <= with_few * 4, "open offers don't slow the next one down")
+  check(time_per_forecast(edit learner, now) <= with_none * 4, "they don't slow a forecast down")
 
   if terms.season is not none {
     check(learner.move_close(now, now) == open[stock - 1].expires, "no offer is cut short")
@@ -55,7 +68,10 @@ fn run(title: Str, terms: Terms, early_close: Moment? = none) {
     check(learner.accept(open[n], now) == open[n].price, "an open offer keeps its price")
   }
 
-  _ = learner.forecast(start + 2h)
+  ahead = learner.forecast(start + 2h)
+  check(learner.open() == stock / 2 - 1, "a forecast closes no offer")
+  learner.set_stock(stock, start + 2h)
+  check(learner.forecast(start + 2h) == ahead, "a forecast counts the expired offers as noes")
   check(learner.open() == 0 and learner.accepted() == stock / 2, "the rest expire")
 }
 
