@@ -125,6 +125,23 @@ test "a revised guess is for the time after the last request" {
   expect counts_at(edit learner, [20, 60]) == [1200, 100]
 }
 
+test "a revised guess is the count for the present time, though the last request was long ago" {
+  var learner = Learner(usual)
+  _ = learner.forecast(at(10))
+  _ = learner.move_close(at(60), at(50))
+  learner.set_opportunities(200)
+  expect counts_at(edit learner, [50]) == [200]
+  for _ in 0..40 { learner.decline(must_offer(edit learner, at(55)), at(55)) }
+  expect counts_at(edit learner, [55]) == [50]
+}
+
+test "a guess for a time with no weight leaves the old guess standing" {
+  var learner = Learner(Terms { ..usual, season: season(0, [(30, 1), (100, 0)]) })
+  expect counts_at(edit learner, [10, 40]) == [154, 0]
+  learner.set_opportunities(500)
+  expect counts_at(edit learner, [10]) == [154]
+}
+
 test "a guess that's revised before any request is for the whole season" {
   var learner = Learner(usual)
   learner.set_stock(500, at(50))
