@@ -355,6 +355,7 @@ pub fn Learner.forecast(edit self, now: Moment) -> Forecast {
   claim @describes_ladder(result.curve) and @can_follow(result.plan)
   claim just_holds(result.curve, @estimates_after(false, now), @estimates_after(true, now))
   claim if @season() is none { @opportunities == old @opportunities }
+  claim identical(self, Learner { ..old self, opportunities: @opportunities })
   claim @counts_request(old self, now, 0)
 
   if edit @traffic is some(traffic) { @opportunities = traffic.look(now) }
@@ -372,6 +373,9 @@ pub fn Learner.set_opportunities(edit self, opportunities: Size) {
       and after.until == @close()
       and after.last_request == before.last_request
   }
+
+  // A guess that's taken isn't lost: it's the count for the time that it's from.
+  claim if @traffic is some(after) { after.opportunities_at(after.since) == opportunities }
 
   @opportunities = opportunities
   if edit @traffic is some(traffic) { traffic.revise(opportunities) }

@@ -1,0 +1,73 @@
+// Asking for a forecast, for any time, changes no later offer, sale or forecast.
+import offers { Learner, Offer, Period, Season, Terms }
+
+type Minute = Int where -2 <= it <= 14
+type Few = Int where 0 <= it <= 5
+
+// An answer names an offer by how many have been made since.
+type Call =
+  | offer
+  | accept(Few)
+  | decline(Few)
+  | forecast
+  | set_stock(Few)
+  | set_opportunities(Few)
+  | move_close(Minute)
+
+// Just before the call, one of the two learners is asked for a forecast for the time `look`.
+data Step { look: Minute, call: Call, now: Minute }
+
+fn at(minutes: Int) -> Moment { Moment.epoch() + minutes * 1m }
+
+const season = Season {
+  opens: at(0),
+  periods: [
+    Period { ends: at(4), weight: 2 },
+    Period { ends: at(10), weight: 1 },
+    Period { ends: at(12), weight: 0 },
+  ],
+}
+
+type Sale { learner: Learner, made: List<Offer> = [] }
+
+// Makes the call, and returns all that the seller is told.
+fn Sale.run(edit self, call: Call, now: Moment) -> Text {
+  {
+    match call {
+      :offer => {
+        quote = @learner.offer(now) else return "no offer"
+        @made.push(quote.offer)
+        return "{quote}"
+      }
+      :accept(back) => if @made.get(@made.size - 1 - back) is some(offer) {
+        return "{@learner.accept(offer, now)}"
+      }
+      :decline(back) => if @made.get(@made.size - 1 - back) is some(offer) {
+        @learner.decline(offer, now)
+      }
+      :forecast => return "{@learner.forecast(now)}"
+      :set_stock(stock) => @learner.set_stock(stock, now)
+      :set_opportunities(tens) => @learner.set_opportunities(10 * tens)
+      :move_close(closes) => return "{@learner.move_close(at(closes), now)}"
+    }
+  } catch refusal {
+    return "{refusal}"
+  }
+
+  "done"
+}
+
+test "a sale that's looked at for any times goes just as one that isn't" (
+  seed: Int,
+  steps: List<Step>,
+) {
+  terms = Terms { prices: [10, 20, 30], stock: 5, opportunities: 20, lifetime: 3m }
+  for learner in [Learner(terms, seed), Learner(Terms { ..terms, season }, seed)] {
+    var watched = Sale { learner }, unwatched = Sale { learner }
+    for Step { look, call, now } in steps {
+      _ = watched.learner.forecast(at(look))
+      expect watched.run(call, at(now)) == unwatched.run(call, at(now))
+      expect watched.learner.open() == unwatched.learner.open()
+    }
+  }
+}
