@@ -17,7 +17,7 @@ None.
 11. Every range allows for all the open offers being declined, and for all that haven't expired being accepted.
 12. No offer is made outside the season, so none at or after my close. None is accepted at or after the time that moving the close last answered, or the season's end if I haven't moved it. Moving the close never cuts an open offer short.
 13. Without a season, no rule about seasons changes any answer.
-14. If moving the close is refused, nothing changes.
+14. If a revision or a move of the close is refused, nothing changes.
 15. Asking for a forecast, for any time, changes no later offer, sale or forecast.
 
 ## Other rules
@@ -36,7 +36,7 @@ None.
 - A season is open from its opening until just before its close, also in periods of weight 0. Each call goes by the time that it's given, so an open offer can still be answered if the clock goes back to before the opening.
 - A visitor is any request for an offer in the open season, even when no unit is free. Each request for an offer or a forecast, in the season or outside it, works out the count of opportunities for its own time. A count that ends in exactly a half is rounded up.
 - With a season, an offer is chosen for one more opportunity than the count, and its forecast uses the count.
-- Revising the opportunities in a season starts the visitors again from 0, and gives a guess for the weight from the last request for an offer or a forecast up to the close that stands then. That's the request that was made last, even if an earlier one had a later time. If there's no such weight, every later request counts 0 opportunities, whatever its time.
+- Revising the opportunities in a season starts the visitors again from 0, and gives a guess for the weight from the time that I give up to the close that stands then. Before that time `s` is 0. If there's no such weight, a guess above 0 is refused, and after a guess of 0 every request counts 0 opportunities, whatever its time. Revising closes no offer.
 - With a season, the expected leftover allows for the time that noes hold their units. An answer that's too late is a no that took until its offer's expiry, and an offer that's still running isn't a no for this. The open time that's left runs up to the close that stands, and before the opening it's counted from the opening.
 - The close can be moved any number of times, also before the opening, and to the present time or to the close that stands. A move is refused if there's no season, or if the new close is later than the one that stands, isn't after the opening, or is before the present time. The first fault in that order is the one that's reported, and each goes by the close that I asked for.
 - When I move the close, it's the time that I asked for, and the visitors, the count, a revised guess, the tries and the refusal of a later close all go by it. The answer is that time or the last expiry of an open offer, whichever is later. New offers expire by the answer, which stays where it is when the open ones are answered, until I move the close again.

@@ -1,5 +1,7 @@
 // Runs generated calls on the package and on a plain list of offers, and checks the spec's rules.
-import ./offers { Forecast, Learner, NotOpen, Offer, Period, Quote, Season, StockPromised, Terms }
+import ./offers {
+  Forecast, Learner, NoWeightLeft, NotOpen, Offer, Period, Quote, Season, StockPromised, Terms,
+}
 import ./book { Evidence }
 import ./curve { Belief, Estimate }
 import ./pacing { Outlook, best_plan }
@@ -81,6 +83,14 @@ fn weight_at(season: Season, second: Moment) -> Int {
 
 // No generated season is longer than this.
 fn seconds_from(opens: Moment) -> List<Moment> { List.filled_by(24, n => opens + n * 1s) }
+
+// The seconds from now to the close that have some weight, or none if there's no season.
+fn busy_seconds(terms: Terms, hours: Hours?, now: Moment) -> Int? {
+  season = try terms.season
+  seconds_from(season.opens).count(second => {
+    second >= now and is_open(hours, second) and weight_at(season, second) > 0
+  })
+}
 
 fn Guess.share_at(self, season: Season, now: Moment) -> F64 {
   covered = seconds_from(season.opens).filter(second => {
@@ -280,13 +290,12 @@ test "any calls keep the rules" (
 
 fn check_calls(take terms: Terms, seed: Int, calls: [Call]) {
   var learner = Learner(terms, seed), entries = List<Entry>(), now = Moment.epoch()
-  var guess = Guess { count: terms.opportunities }, last_request: Moment? = none
+  var guess = Guess { count: terms.opportunities }
   var hours = planned_hours(terms)
   for call in calls {
     if call is :offer | :forecast and terms.season is some(season) and hours is some(standing) {
       if call is :offer and is_open(hours, now) { guess.visitors += 1 }
       terms.opportunities = guess.count_at(season, standing.closes, now)
-      last_request = now
     }
 
     match call {
@@ -357,9 +366,13 @@ fn check_calls(take terms: Terms, seed: Int, calls: [Call]) {
         }
       }
       :set_opportunities(count) => {
-        learner.set_opportunities(count)
-        terms.opportunities = count
-        guess = Guess { count, since: last_request, until: hours?.closes }
+        if count > 0 and busy_seconds(terms, hours, now) == 0 {
+          expect learner.set_opportunities(count, now) fails NoWeightLeft {}
+        } else {
+          learner.set_opportunities(count, now)
+          terms.opportunities = count
+          guess = Guess { count, since: now, until: hours?.closes }
+        }
       }
       :move_close(seconds) => check_move(edit learner, edit hours, entries, now + seconds * 1s, now)
     }

@@ -25,6 +25,7 @@ pub type Count = traffic.Count
 pub type Offer = book.Offer
 pub type NotOpen = book.NotOpen
 pub type StockPromised = book.StockPromised
+pub type NoWeightLeft = traffic.NoWeightLeft
 pub type Plan = pacing.Plan
 pub type Period = schedule.Period
 pub type Season = schedule.Season
@@ -201,12 +202,10 @@ pub fn Learner.new(terms: Terms, seed: Int = 0) -> Learner fails BadTerms {
   }
 
   claim if succeeds and result.traffic is some(traffic) {
-    opens = traffic.schedule.season.opens
     traffic.guess == terms.opportunities
       and traffic.visitors == 0
-      and traffic.since == opens
+      and traffic.since == traffic.schedule.season.opens
       and traffic.until == result.close()
-      and traffic.last_request == opens
   }
 
   if terms.prices.is_empty() { fail :no_prices }
@@ -358,27 +357,31 @@ pub fn Learner.forecast(edit self, now: Moment) -> Forecast {
   claim identical(self, Learner { ..old self, opportunities: @opportunities })
   claim @counts_request(old self, now, 0)
 
-  if edit @traffic is some(traffic) { @opportunities = traffic.look(now) }
+  if @traffic is some(traffic) { @opportunities = traffic.opportunities_at(now) }
   @forecast_from(Belief(@book.evidence(now)).estimates(), now)
 }
 
 // Changes how many more times you expect to call `offer`. With a season, it's a fresh guess for the
-// time after the last `offer` or `forecast`, and the visitors so far are forgotten.
-pub fn Learner.set_opportunities(edit self, opportunities: Size) {
-  claim @opportunities == opportunities and identical(@book, old @book)
-  claim if @traffic is some(after) and old @traffic is some(before) {
+// weight from `now` to the close, and the visitors so far are forgotten. If there's no such weight,
+// a guess above 0 is refused.
+pub fn Learner.set_opportunities(edit self, opportunities: Size, now: Moment) fails NoWeightLeft {
+  claim fails
+    == (opportunities > 0
+      and old @traffic is some(before)
+      and not before.schedule.has_weight_left(now))
+  claim if fails { identical(self, old self) } else { @opportunities == opportunities }
+  claim if succeeds and @traffic is some(after) {
     after.guess == opportunities
       and after.visitors == 0
-      and after.since == before.last_request
+      and after.since == now
       and after.until == @close()
-      and after.last_request == before.last_request
   }
 
-  // A guess that's taken isn't lost: it's the count for the time that it's from.
-  claim if @traffic is some(after) { after.opportunities_at(after.since) == opportunities }
+  // A guess that's taken isn't lost: it's the count for the present time.
+  claim if succeeds and @traffic is some(after) { after.opportunities_at(now) == opportunities }
 
+  if edit @traffic is some(traffic) { traffic.revise(opportunities, now) }
   @opportunities = opportunities
-  if edit @traffic is some(traffic) { traffic.revise(opportunities) }
 }
 
 // Changes the stock, which includes the units that have been sold. What's been learned is kept.
@@ -424,14 +427,13 @@ pub fn Learner.move_close(edit self, closes: Moment, now: Moment) -> Moment fail
       and (result == closes or any _, offer in @book.open { offer.expires == result })
   }
 
-  // It's no visitor and no request, and the guess covers the time that it did.
+  // It's no visitor and leaves the count as it reads, and the guess covers the time that it did.
   claim @opportunities == old @opportunities
   claim if @traffic is some(after) and old @traffic is some(before) {
     after.guess == before.guess
       and after.visitors == before.visitors
       and after.since == before.since
       and after.until == before.until
-      and after.last_request == before.last_request
   }
 
   edit traffic = @traffic else fail :no_season
@@ -558,7 +560,6 @@ spec fn Learner.counts_request(self, earlier: Learner, now: Moment, visitors: In
     and after.guess == before.guess
     and after.since == before.since
     and after.until == before.until
-    and after.last_request == now
     and @opportunities == after.opportunities_at(now)
 }
 

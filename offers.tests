@@ -126,9 +126,9 @@ test "the plan gets dearer as stock runs down, and cheaper as time does" {
 
   learner.set_stock(learner.accepted() + 2000, start)
   expect learner.forecast(start).plan is Plan { cheaper: 3, dearer: 4, .. }
-  learner.set_opportunities(4000)
+  learner.set_opportunities(4000, start)
   expect learner.forecast(start).plan is Plan { cheaper: 2, dearer: 3, .. }
-  learner.set_opportunities(1000)
+  learner.set_opportunities(1000, start)
   expect learner.forecast(start).plan is Plan { cheaper: 2, dearer: 2, .. }
   expect learner.forecast(start).expected_leftover.is_near(1400.0, 20.0)
 
@@ -197,24 +197,24 @@ test "the price moves by the whole step that's allowed, up and down" {
 
   var learner = taught_on_long_ladder(max_step)
   expect learner.next_levels(1) == [0]
-  learner.set_opportunities(1_000_000)
+  learner.set_opportunities(1_000_000, start)
   expect learner.next_levels(7) == up
-  learner.set_opportunities(20)
+  learner.set_opportunities(20, start)
   expect learner.next_levels(7) == down
 }
 
 test "the first offer goes straight to the level that's planned" {
   var learner = taught_on_long_ladder(1)
-  learner.set_opportunities(1_000_000)
+  learner.set_opportunities(1_000_000, start)
   expect learner.next_levels(1) == [7]
 }
 
 test "a price goes all the way to a target that's within five offers, though the plan changes" {
   var learner = taught_on_long_ladder(2)
   expect learner.next_levels(1) == [0]
-  learner.set_opportunities(1_000_000)
+  learner.set_opportunities(1_000_000, start)
   expect learner.next_levels(1) == [2]
-  learner.set_opportunities(20)
+  learner.set_opportunities(20, start)
   expect learner.next_levels(7) == [4, 6, 7, 5, 3, 1, 0]
 }
 

@@ -72,6 +72,10 @@ pub fn Schedule.open_time_left(self, now: Moment) -> Duration {
   max(@closes - max(now, @season.opens), 0s)
 }
 
+pub fn Schedule.has_weight_left(self, now: Moment) -> Bool {
+  now < @closes and not @split(now, now, @closes, @closes).whole.is_zero()
+}
+
 // Splits the weight from `since` to `until` at the two times between them.
 pub fn Schedule.split(self, since: Moment, now: Moment, closes: Moment, until: Moment) -> Split {
   proved require since <= now <= closes <= until

@@ -4,6 +4,15 @@ import ./schedule { Schedule, Split }
 // A count of opportunities. With the visitors added to the largest guess, it can outgrow a Size.
 pub type Count = Int where it >= 0
 
+// The season has no weight from now to its close, so a guess above 0 would count for nothing.
+pub data NoWeightLeft {}
+
+pub NoWeightLeft is Shown {
+  fn text(self) -> Text {
+    "the guess has to be 0, since no period with a weight above 0 is left before the close"
+  }
+}
+
 pub type Traffic {
   pub readonly schedule: Schedule,
 
@@ -13,33 +22,25 @@ pub type Traffic {
   pub readonly since: Moment,
   pub readonly until: Moment,
   pub readonly visitors: Size = 0,
-
-  // The time of the last request for an offer or a forecast, or the opening if there's been none.
-  pub readonly last_request: Moment,
 }
   claim @schedule.closes <= @until
 
 pub fn Traffic.new(take schedule: Schedule, guess: Size) -> Traffic {
   (opens, closes) = (schedule.season.opens, schedule.closes)
-  Traffic { schedule, guess, since: opens, until: closes, last_request: opens }
+  Traffic { schedule, guess, since: opens, until: closes }
 }
 
 // Records a request for an offer, and returns the opportunities that are left after it.
 pub fn Traffic.visit(edit self, now: Moment) -> Count {
   if @schedule.is_open(now) { @visitors += 1 }
-  @look(now)
-}
-
-// Records a request that brings no visitor, and returns the opportunities that are left.
-pub fn Traffic.look(edit self, now: Moment) -> Count {
-  @last_request = now
   @opportunities_at(now)
 }
 
 // Starts again from a guess for the rest of the season.
-pub fn Traffic.revise(edit self, guess: Size) {
+pub fn Traffic.revise(edit self, guess: Size, now: Moment) fails NoWeightLeft {
+  if guess > 0 and not @schedule.has_weight_left(now) { fail NoWeightLeft {} }
   @guess = guess
-  @since = @last_request
+  @since = now
   @until = @schedule.closes
   @visitors = 0
 }

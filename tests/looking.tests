@@ -47,7 +47,7 @@ fn Sale.run(edit self, call: Call, now: Moment) -> Text {
       }
       :forecast => return "{@learner.forecast(now)}"
       :set_stock(stock) => @learner.set_stock(stock, now)
-      :set_opportunities(tens) => @learner.set_opportunities(10 * tens)
+      :set_opportunities(tens) => @learner.set_opportunities(10 * tens, now)
       :move_close(closes) => return "{@learner.move_close(at(closes), now)}"
     }
   } catch refusal {

@@ -1,5 +1,5 @@
 // A sale with an opening and a close. Times are in minutes.
-import offers { BadClose, BadTerms, Learner, NotOpen, Offer, Period, Season, Terms }
+import offers { BadClose, BadTerms, Learner, NoWeightLeft, NotOpen, Offer, Period, Season, Terms }
 import random
 
 fn at(minutes: Int) -> Moment { Moment.epoch() + minutes * 1m }
@@ -110,26 +110,34 @@ test "the count follows the visitors and the clock, even backward" {
   expect counts_at(edit learner, [10, 50, 10, 100]) == [675, 125, 675, 0]
 }
 
-test "a revised guess is for the time after the last request" {
+test "a revised guess is for the time after the one that it's given" {
   var learner = Learner(usual)
   visit(edit learner, 50, 10)
   expect counts_at(edit learner, [10, 50]) == [675, 125]
 
-  learner.set_opportunities(300)
+  learner.set_opportunities(300, at(50))
   expect learner.opportunities == 300 and counts_at(edit learner, [50]) == [300]
+  expect learner.open() == 50
   visit(edit learner, 60, 75)
   expect counts_at(edit learner, [75, 20]) == [75, 900]
 
-  // The last request is now the one at 20, though others had later times.
-  learner.set_opportunities(1200)
+  // The clock has gone back.
+  learner.set_opportunities(1200, at(20))
   expect counts_at(edit learner, [20, 60]) == [1200, 100]
+}
+
+test "a forecast for a later time doesn't move the start of a revised guess" {
+  var learner = Learner(usual)
+  _ = learner.forecast(at(90))
+  learner.set_opportunities(200, at(50))
+  expect counts_at(edit learner, [50, 75]) == [200, 17]
 }
 
 test "a revised guess is the count for the present time, though the last request was long ago" {
   var learner = Learner(usual)
   _ = learner.forecast(at(10))
   _ = learner.move_close(at(60), at(50))
-  learner.set_opportunities(200)
+  learner.set_opportunities(200, at(50))
   expect counts_at(edit learner, [50]) == [200]
   for _ in 0..40 { learner.decline(must_offer(edit learner, at(55)), at(55)) }
   expect counts_at(edit learner, [55]) == [50]
@@ -138,24 +146,33 @@ test "a revised guess is the count for the present time, though the last request
 test "a guess for a time with no weight leaves the old guess standing" {
   var learner = Learner(Terms { ..usual, season: season(0, [(30, 1), (100, 0)]) })
   expect counts_at(edit learner, [10, 40]) == [154, 0]
-  learner.set_opportunities(500)
-  expect counts_at(edit learner, [10]) == [154]
+  expect learner.set_opportunities(500, at(each(30, 40, 100, 200))) fails NoWeightLeft {}
+  expect learner.opportunities == 0 and counts_at(edit learner, [10]) == [154]
+  expect "{NoWeightLeft {}}".contains("no period with a weight above 0 is left before the close")
+
+  learner.set_opportunities(500, at(30) - 1us)
+  expect counts_at(edit learner, [10]) == [500]
 }
 
-test "a guess that's revised before any request is for the whole season" {
+test "without a season, the time of a revision doesn't matter" {
+  var learner = Learner(Terms { ..usual, season: none })
+  learner.set_opportunities(500, at(each(-5, 40, 200)))
+  expect learner.opportunities == 500 and counts_at(edit learner, [10]) == [500]
+}
+
+test "a guess that's revised by the opening is for the whole season" {
   var learner = Learner(usual)
   learner.set_stock(500, at(50))
-  learner.set_opportunities(1200)
+  learner.set_opportunities(1200, at(each(-10, 0)))
   expect counts_at(edit learner, [-5, 0, 50]) == [1200, 1200, 100]
 }
 
-test "a guess that's revised with no weight to come counts for nothing, at any time" {
-  var learner = Learner(Terms { ..usual, season: season(0, [(50, 1), (100, 0)]) })
-  visit(edit learner, 1, each(50, 70, 100, 200))
-  learner.set_opportunities(300)
-  expect learner.opportunities == 300
-  expect counts_at(edit learner, [-5, 20, 70]) == [0, 0, 0]
-  expect learner.offer(at(20)) is not none
+test "a guess of 0 with no weight to come leaves no opportunities, at any time" {
+  var learner = Learner(Terms { ..usual, season: season(0, [(30, 1), (100, 0)]) })
+  learner.set_opportunities(0, at(each(30, 40, 100, 200)))
+  expect learner.opportunities == 0
+  expect counts_at(edit learner, [-5, 10, 70]) == [0, 0, 0]
+  expect learner.offer(at(20)) is not none and learner.opportunities == 0
 }
 
 test "the count goes by the weights, and includes visitors who get no offer" {
@@ -286,7 +303,7 @@ test "an offer is chosen as it is without a season, for one more opportunity tha
   for visitor in 0..600 {
     now = at(0) + visitor * 10s
     made = learner.offer(now)?.offer
-    twin.set_opportunities(learner.opportunities + 1)
+    twin.set_opportunities(learner.opportunities + 1, now)
     twins = twin.offer(now)?.offer
     expect made?.price == twins?.price
 
@@ -412,7 +429,7 @@ test "a revised guess covers the weight up to the close that stands then" {
   _ = learner.move_close(at(60), at(10))
   expect counts_at(edit learner, [10, 40]) == [375, 60]
 
-  learner.set_opportunities(200)
+  learner.set_opportunities(200, at(40))
   expect counts_at(edit learner, [40]) == [200]
   for _ in 0..40 { learner.decline(must_offer(edit learner, at(45)), at(45)) }
   expect counts_at(edit learner, [45]) == [129]
@@ -420,21 +437,21 @@ test "a revised guess covers the weight up to the close that stands then" {
   expect counts_at(edit learner, [45]) == [86]
 }
 
-test "moving the close isn't the request that a revised guess starts from" {
+test "a revised guess doesn't start from the time when the close was moved" {
   var learner = Learner(usual)
   _ = learner.move_close(at(60), at(30))
-  learner.set_opportunities(1200)
+  learner.set_opportunities(1200, at(0))
   expect counts_at(edit learner, [0, 30]) == [1200, 100]
 }
 
 test "a close that's moved to before the time that a guess is from leaves no opportunities" {
   var learner = Learner(usual)
-  _ = learner.forecast(at(each(60, 80)))
-  learner.set_opportunities(300)
+  from = at(each(60, 80))
+  learner.set_opportunities(300, from)
   _ = learner.move_close(at(60), at(20))
   expect counts_at(edit learner, [-5, 20, 70, 90]) == [0, 0, 0, 0]
 
-  learner.set_opportunities(300)
+  expect learner.set_opportunities(300, from) fails NoWeightLeft {}
   expect counts_at(edit learner, [-5, 20, 70, 90]) == [0, 0, 0, 0]
   expect learner.offer(at(20)) is not none
 }
@@ -457,7 +474,7 @@ test "the close can be moved to before any weight" {
   var learner = Learner(Terms { ..usual, season: season(0, [(50, 0), (100, 1)]) })
   expect learner.move_close(at(40), at(0)) == at(40)
   expect learner.offer(at(0)) is not none and learner.opportunities == 0
-  learner.set_opportunities(300)
+  expect learner.set_opportunities(300, at(0)) fails NoWeightLeft {}
   expect counts_at(edit learner, [0, 20]) == [0, 0]
 }
 

@@ -31,7 +31,7 @@ test "a falling price turns upward once stock is scarce and everyone says yes" {
   var learner = one_to_100(100, 100, 2)
   expect next_prices(edit learner, 4, :no) == [59, 58, 57, 56]
   learner.set_stock(20, start)
-  learner.set_opportunities(1000)
+  learner.set_opportunities(1000, start)
 
   // The offer of 58 chose the target, so 54 is the last to follow it.
   expect next_prices(edit learner, 20, :yes) == [55] + List.filled_by(19, n => 54 + n)
@@ -41,9 +41,9 @@ test "a falling price turns upward once stock is scarce and everyone says yes" {
 fn heading_down(seed: Int) -> Learner {
   var learner = one_to_100(1000, countless, seed)
   expect next_prices(edit learner, 1) == [100]
-  learner.set_opportunities(0)
+  learner.set_opportunities(0, start)
   expect next_prices(edit learner, 1) == [99]
-  learner.set_opportunities(countless)
+  learner.set_opportunities(countless, start)
   learner
 }
 
@@ -78,7 +78,7 @@ test "each offer steps toward the plan as it was at most four offers ago" (
   terms = Terms { prices, stock: 100, opportunities: countless, lifetime: 10m, max_step }
   var learner = Learner(terms, seed), price = 40, target = 40, followed = 1
   expect next_prices(edit learner, 1) == [price]
-  learner.set_opportunities(0)
+  learner.set_opportunities(0, start)
 
   for call in calls {
     match call {
@@ -99,7 +99,7 @@ test "each offer steps toward the plan as it was at most four offers ago" (
       }
       :forecast => _ = learner.forecast(start)
       :turn_plan =>
-        learner.set_opportunities(if learner.opportunities == 0 { countless } else { 0 })
+        learner.set_opportunities(if learner.opportunities == 0 { countless } else { 0 }, start)
     }
   }
 }
