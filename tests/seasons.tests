@@ -241,6 +241,15 @@ test "the leftover allows for the time that each no holds a unit" {
   expect leftover_at(edit learner, 97) == "15.86"
 }
 
+test "the tries leave out the periods of weight 0" {
+  var learner = Learner(Terms { ..crowded, season: season(0, [(44, 1), (86, 0), (100, 1)]) })
+  for offer in sell_two_of_twenty(edit learner)[..9] { learner.decline(offer, at(4)) }
+  expect leftover_at(edit learner, 30) == "10.84"
+  expect leftover_at(edit learner, 50) == "13.97"
+  expect learner.move_close(at(93), at(30)) == at(93)
+  expect leftover_at(edit learner, 30) == "12.31"
+}
+
 test "noes that take no time leave nothing over in a crowd" {
   var learner = Learner(crowded)
   for offer in sell_two_of_twenty(edit learner) { learner.decline(offer, at(0)) }
@@ -292,6 +301,25 @@ test "a guess of twice or half the traffic still takes 7,400 of the ideal 7,800"
   }
 
   expect takings >= 24 * 7400
+}
+
+test "with silent noes and a quiet period to come, the forecast is within 10 of what's left" {
+  set_time_limit(120s)
+  terms = Terms { ..market, opportunities: 600, season: season(0, [(30, 1), (100, 0)]) }
+  var expected = 0.0, left = 0
+  for seed in 0..24 {
+    var learner = Learner(terms, seed), buyers = random.stream(seed, 1)
+    for visitor in 0..600 {
+      now = at(0) + visitor * 3s
+      if now == at(15) { expected += learner.forecast(now).expected_leftover }
+      offer = learner.offer(now)?.offer else continue
+      if buyers.chance(true_chances[offer.level]) { _ = learner.accept(offer, now) }
+    }
+
+    left += learner.stock() - learner.accepted()
+  }
+
+  expect (expected / 24.0).is_near(F64(left) / 24.0, 10.0)
 }
 
 test "an offer is chosen as it is without a season, for one more opportunity than the count" {
