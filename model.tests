@@ -172,7 +172,7 @@ fn fit_after(ending: State, prices: [Int], entries: [Entry], now: Moment) -> Lis
 
 // The times that a unit can still be offered, or none if nothing limits them.
 fn tries_left(entries: [Entry], terms: Terms, hours: Hours?, now: Moment) -> F64? {
-  season = try terms.season
+  left = try busy_seconds(terms, hours, now)
   waits = entries.filter(entry => entry.state == :closed).map(entry => {
     max(((entry.declined else entry.offer.expires) - entry.offer.made).float_seconds(), 0.0)
   })
@@ -184,7 +184,6 @@ fn tries_left(entries: [Entry], terms: Terms, hours: Hours?, now: Moment) -> F64
   }
 
   if wait == 0.0 { return none }
-  left = seconds_from(season.opens).count(second => second >= now and is_open(hours, second))
   max(F64(left) / wait, 1.0)
 }
 

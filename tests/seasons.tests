@@ -250,6 +250,38 @@ test "the tries leave out the periods of weight 0" {
   expect leftover_at(edit learner, 30) == "12.31"
 }
 
+type Tens = Int where 0 <= it <= 9
+type Weight = Int where 1 <= it <= 5
+
+// A period with some weight, and the quiet time after it. Each lasts some tens of minutes.
+data Stretch { busy: Tens, weight: Weight, quiet: Tens }
+
+test "quiet periods change no forecast, wherever they are" (first: Stretch, rest: List<Stretch>) {
+  stretches = [first] + rest
+  var packed = List<(Int, Size)>(), spread = List<(Int, Size)>(), times = List<(Int, Int)>()
+  var busy_time = 0, all_time = 0
+  for Stretch { busy, weight, quiet } in stretches {
+    times.push((busy_time + 5, all_time + 5))
+    busy_time += 10 + 10 * busy
+    all_time += 10 + 10 * busy
+    packed.push((busy_time, weight))
+    spread.push((all_time, weight))
+    if quiet > 0 {
+      times.push((busy_time, all_time + 5))
+      all_time += 10 * quiet
+      spread.push((all_time, 0))
+    }
+  }
+
+  var without = Learner(Terms { ..crowded, season: season(0, packed) })
+  var among = Learner(Terms { ..crowded, season: season(0, spread) })
+  for offer in sell_two_of_twenty(edit without) { without.decline(offer, at(9)) }
+  for offer in sell_two_of_twenty(edit among) { among.decline(offer, at(9)) }
+  for (early, late) in times {
+    expect among.forecast(at(late)) == without.forecast(at(early))
+  }
+}
+
 test "noes that take no time leave nothing over in a crowd" {
   var learner = Learner(crowded)
   for offer in sell_two_of_twenty(edit learner) { learner.decline(offer, at(0)) }
