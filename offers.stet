@@ -530,9 +530,10 @@ fn Learner.forecast_from(self, estimates: [Estimate], now: Moment) -> Forecast {
 }
 
 // Each no ties up its unit for a while, so however many people come, a unit can be offered only so
-// many times before the close. There's no such limit without a season, or if noes take no time.
+// many times before the close, and not while nobody is expected. There's no such limit without a
+// season, or if noes take no time.
 fn Learner.tries_left(self, now: Moment) -> F64? {
-  time_left = try @traffic?.schedule.open_time_left(now)
+  time_left = try @traffic?.schedule.busy_time_left(now)
   wait = @book.mean_wait(now)
   if wait == 0.0 { none } else { max(F64(time_left.micros()) / wait, 1.0) }
 }

@@ -14,6 +14,12 @@ fn Season.start_of(self, index: Size) -> Moment {
 
 fn Season.ends(self) -> Moment { @periods[@periods.size - 1].ends }
 
+// The time that's left in a period that hasn't ended, or 0 if it has no weight.
+fn Season.busy_time_in(self, index: Size, now: Moment) -> Duration {
+  period = @periods[index]
+  if period.weight == 0 { 0s } else { period.ends - max(now, @start_of(index)) }
+}
+
 pub fn times_rise(season: Season) -> Bool {
   every index, period in season.periods { season.start_of(index) < period.ends }
 }
@@ -32,14 +38,17 @@ pub type Schedule {
   // The close that stands. Bringing it forward leaves the periods and their weights as they were.
   pub readonly closes: Moment,
 
-  // For each period, the total weight of those after it, so that a call needn't visit them.
+  // For each period, the total weight of those after it, and the total length of those of them that
+  // have any, so that a call needn't visit them.
   later_weights: List<i128>,
+  later_busy_times: List<Duration>,
 }
   claim @season.periods.size >= 1 and times_rise(@season)
   claim @season.opens < @closes <= @season.ends()
   claim every high in 0..@season.periods.size {
     every low in 0..high { @season.periods[low].ends < @season.periods[high].ends }
   }
+  claim @later_busy_times.size == @season.periods.size
   claim @later_weights.size == @season.periods.size
     and every index, total in @later_weights { total == @season.weight_from(index + 1) }
 
@@ -49,15 +58,17 @@ pub fn Schedule.new(season: Season) -> Schedule {
   claim result.season == season and result.closes == season.ends()
 
   var later_weights = List.filled(season.periods.size, i128(0))
+  var later_busy_times = List.filled(season.periods.size, 0s)
   for index in reverse 1..season.periods.size {
     invariant every done in index - 1..season.periods.size {
       later_weights[done] == season.weight_from(done + 1)
     }
 
     later_weights[index - 1] = later_weights[index] + season.periods[index].weight
+    later_busy_times[index - 1] = later_busy_times[index] + season.busy_time_in(index, season.opens)
   }
 
-  Schedule { season, closes: season.ends(), later_weights }
+  Schedule { season, closes: season.ends(), later_weights, later_busy_times }
 }
 
 pub fn Schedule.move_close(edit self, closes: Moment) {
@@ -68,8 +79,9 @@ pub fn Schedule.move_close(edit self, closes: Moment) {
 
 pub fn Schedule.is_open(self, now: Moment) -> Bool { @season.opens <= now < @closes }
 
-pub fn Schedule.open_time_left(self, now: Moment) -> Duration {
-  max(@closes - max(now, @season.opens), 0s)
+// Returns the open time that's left in periods of weight above 0.
+pub fn Schedule.busy_time_left(self, now: Moment) -> Duration {
+  if now >= @closes { 0s } else { @busy_time_after(now) - @busy_time_after(@closes) }
 }
 
 pub fn Schedule.has_weight_left(self, now: Moment) -> Bool {
@@ -147,6 +159,14 @@ fn Schedule.weight_after(self, now: Moment) -> Weight {
     numerator: later.add(Integer.from_int(period.weight).mul_int(left)),
     denominator: length,
   }
+}
+
+// Returns the time that's still to come in periods of weight above 0, even after a close that was
+// brought forward.
+fn Schedule.busy_time_after(self, now: Moment) -> Duration {
+  index = @periods_ended(now)
+  if index == @season.periods.size { return 0s }
+  @season.busy_time_in(index, now) + @later_busy_times[index]
 }
 
 fn Schedule.periods_ended(self, now: Moment) -> Size {

@@ -291,8 +291,11 @@ test "noes that take no time leave nothing over in a crowd" {
 
 test "until the first no, each try takes a lifetime, and only open time counts" {
   // With no answers the chance is a half, and there's time for two tries.
-  var learner = Learner(Terms { ..crowded, season: season(80, [(90, 1), (100, 0)]) })
+  var learner = Learner(Terms { ..crowded, season: season(80, [(90, 1), (100, 3)]) })
   expect leftover_at(edit learner, each(0, 80)) == "5.00"
+
+  var quiet = Learner(Terms { ..crowded, season: season(80, [(90, 1), (100, 0)]) })
+  expect leftover_at(edit quiet, 0) == "10.00"
 }
 
 test "a forecast for a later time counts expired offers as noes, but leaves them open" {
