@@ -460,6 +460,26 @@ test "the count and the refusals go by my close, and offers expire by the answer
   expect learner.accept(first, at(99)) == 50 and learner.accept(second, at(99)) == 50
 }
 
+test "a close that's past counts as the present time, but never moves later" {
+  var learner = Learner(usual)
+  closes = each(at(19), at(20) - 1us)
+  expect learner.move_close(closes, at(20)) == at(20)
+  expect learner.offer(at(20)) is none
+  expect learner.move_close(closes, at(30)) == at(20)
+  expect learner.move_close(at(0), at(30)) fails :not_after_opening
+  expect learner.move_close(at(21), at(30)) fails :later_than_close
+}
+
+test "asking again for a close that's past brings the answer forward, and leaves the close" {
+  var learner = Learner(usual)
+  offer = must_offer(edit learner, at(59))
+  expect learner.move_close(at(60), at(60)) == at(69)
+  expect learner.accept(offer, at(66)) == 50
+  expect learner.move_close(at(60), at(67)) == at(67)
+  expect learner.move_close(at(67), at(67)) fails :later_than_close
+  expect learner.offer(at(60)) is none
+}
+
 test "an offer that runs to the close holds the answer there until it's answered" {
   var learner = Learner(usual)
   offer = must_offer(edit learner, at(95))
