@@ -15,7 +15,7 @@ type Step = Int where 1 <= it <= 3
 type Jump = Int where -6 <= it <= 6
 
 // How many seconds from now a new close is.
-type Ahead = Int where -1 <= it <= 12
+type Ahead = Int where -6 <= it <= 12
 
 // A season's opening in seconds, and each period's length and weight.
 type Periods = List<(Step, Few)> where 1 <= it.size <= 4 and it.any(period => period.1 > 0)
@@ -249,17 +249,15 @@ fn check_move(
     expect learner.move_close(wanted, now) fails :later_than_close
   } else if wanted <= standing.opens {
     expect learner.move_close(wanted, now) fails :not_after_opening
-  } else if wanted < now {
-    expect learner.move_close(wanted, now) fails :before_now
   } else {
-    standing.closes = wanted
-    standing.deadline = wanted
+    counted = if wanted < now { now } else { wanted }
+    var answer = counted
     for entry in entries {
-      if entry.state == :open {
-        standing.deadline = max(standing.deadline, entry.offer.expires)
-      }
+      if entry.state == :open { answer = max(answer, entry.offer.expires) }
     }
 
+    if counted < standing.closes { standing.closes = counted }
+    if answer < standing.deadline { standing.deadline = answer }
     expect learner.move_close(wanted, now) == standing.deadline
   }
 }

@@ -411,6 +411,11 @@ pub fn Learner.move_close(edit self, closes: Moment, now: Moment) -> Moment fail
     fails :no_season
   }
 
+  // Whether the seller can close never depends on the clock.
+  claim if @season() is some(season) and old @close() is some(stood) {
+    succeeds == (season.opens < closes <= stood)
+  }
+
   // The sale ends when the seller said, whatever is open. `offer` and the count go by this close.
   claim if succeeds { @close() == closes }
 
