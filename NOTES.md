@@ -38,7 +38,7 @@ None.
 - With a season, an offer is chosen for one more opportunity than the count, and its forecast uses the count.
 - Revising the opportunities in a season starts the visitors again from 0, and gives a guess for the weight from the time that I give up to the close that stands then. Before that time `s` is 0. If there's no such weight, a guess above 0 is refused, and after a guess of 0 every request counts 0 opportunities, whatever its time. Revising closes no offer.
 - With a season, the expected leftover allows for the time that noes hold their units. An answer that's too late is a no that took until its offer's expiry, and an offer that's still running isn't a no for this. The tries count the open time that's left in periods of weight above 0, up to the close that stands, and are at least 1. Before the opening, that time is counted from the opening.
-- The close can be moved any number of times, also before the opening, and to the present time or to the close that stands. A move is refused if there's no season, or if the new close is later than the one that stands, isn't after the opening, or is before the present time. The first fault in that order is the one that's reported, and each goes by the close that I asked for.
+- The close can be moved any number of times, also before the opening, and to the present time or to the close that stands. A move is refused if there's no season, or if the new close is later than the one that stands or isn't after the opening. The first fault in that order is the one that's reported, and each goes by the close that I asked for. After that, a close that's past counts as the present time, except that neither the close nor the answer ever moves later than it was.
 - When I move the close, it's the time that I asked for, and the visitors, the count, a revised guess, the tries and the refusal of a later close all go by it. The answer is that time or the last expiry of an open offer, whichever is later. New offers expire by the answer, which stays where it is when the open ones are answered, until I move the close again.
 - Moving the close keeps what's been learned, the weights, the guess, the visitors and `s`. The traffic after the close is lost: with `c` as the value of `s` at the close that stands, the count is `(visitors + guess / 10) × (c − s) / (s + 1/10)`, and never below 0.
 - Moving the close isn't a visitor or a request, and closes no offer. The count reads as before until the next request.

@@ -76,7 +76,7 @@ pub BadTerms is Shown {
   }
 }
 
-pub type BadClose = no_season | later_than_close | not_after_opening | before_now
+pub type BadClose = no_season | later_than_close | not_after_opening
 
 pub BadClose is Shown {
   fn text(self) -> Text {
@@ -84,7 +84,6 @@ pub BadClose is Shown {
       :no_season => "there's no season, so there's no close to move"
       :later_than_close => "the new close can't be later than the one that stands"
       :not_after_opening => "the new close has to be after the opening"
-      :before_now => "the new close can't be before the present time"
     }
   }
 }
@@ -131,6 +130,9 @@ pub type Learner {
     @book.deadline is some(deadline) and closes <= deadline
   } else {
     @book.deadline is none
+  }
+  claim if @season() is some(season) and @book.deadline is some(deadline) {
+    deadline <= season.periods[season.periods.size - 1].ends
   }
   claim @can_offer(@ladder.prices.size - 1)
   claim if @level is some(level) { @can_offer(level) }
@@ -396,14 +398,14 @@ pub fn Learner.set_stock(edit self, stock: Size, now: Moment) fails StockPromise
 
 // Brings the season's close forward, and returns the time that every offer expires by. That's later
 // than `closes` if an open offer expires later, since its buyer was promised the price until then.
+// A close that's past counts as `now`, but neither the close nor the answer ever moves later.
 pub fn Learner.move_close(edit self, closes: Moment, now: Moment) -> Moment fails BadClose {
+  // Whether the seller can close never depends on the clock.
   claim if @season() is some(season) and old @close() is some(stood) {
     if closes > stood {
       fails :later_than_close
     } else if closes <= season.opens {
       fails :not_after_opening
-    } else if closes < now {
-      fails :before_now
     } else {
       succeeds
     }
@@ -411,25 +413,21 @@ pub fn Learner.move_close(edit self, closes: Moment, now: Moment) -> Moment fail
     fails :no_season
   }
 
-  // Whether the seller can close never depends on the clock.
-  claim if @season() is some(season) and old @close() is some(stood) {
-    succeeds == (season.opens < closes <= stood)
-  }
-
   // The sale ends when the seller said, whatever is open. `offer` and the count go by this close.
-  claim if succeeds { @close() == closes }
+  claim if succeeds {
+    old @close() is some(stood) and @close() == min(max(closes, now), stood)
+  }
 
   claim if fails { identical(self, old self) }
 
   // No buyer loses an offer or any of its time, and only that can make the answer later.
   claim identical(@book.open, old @book.open)
-  claim if succeeds {
-    @book.deadline == result and old @book.deadline is some(before) and closes <= result <= before
-  }
-
-  claim if succeeds {
-    (every _, offer in @book.open { offer.expires <= result })
-      and (result == closes or any _, offer in @book.open { offer.expires == result })
+  claim if succeeds and old @book.deadline is some(before) {
+    earliest = min(max(closes, now), before)
+    @book.deadline == result
+      and earliest <= result <= before
+      and (every _, offer in @book.open { offer.expires <= result })
+      and (result == earliest or any _, offer in @book.open { offer.expires == result })
   }
 
   // It's no visitor and leaves the count as it reads, and the guess covers the time that it did.
@@ -444,10 +442,11 @@ pub fn Learner.move_close(edit self, closes: Moment, now: Moment) -> Moment fail
   edit traffic = @traffic else fail :no_season
   if closes > traffic.schedule.closes { fail :later_than_close }
   if closes <= traffic.schedule.season.opens { fail :not_after_opening }
-  if closes < now { fail :before_now }
 
-  traffic.move_close(closes)
-  @book.move_deadline(closes)
+  wanted = max(closes, now)
+  traffic.move_close(min(wanted, traffic.schedule.closes))
+  deadline = @book.deadline else panic("a season's offers have a deadline")
+  @book.move_deadline(min(wanted, deadline))
 }
 
 pub fn Learner.stock(self) -> Size { @book.stock }

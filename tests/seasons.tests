@@ -413,7 +413,6 @@ test "a close that can't be moved is refused, and each fault has its own message
   expect learner.move_close(at(100), at(20)) == at(100)
   expect learner.move_close(at(101), at(20)) fails :later_than_close
   expect learner.move_close(at(0), at(20)) fails :not_after_opening
-  expect learner.move_close(at(19), at(20)) fails :before_now
   expect counts_at(edit learner, [20]) == [267]
   expect learner.move_close(at(60), at(20)) == at(60)
   expect learner.move_close(at(80), at(each(20, 90))) fails :later_than_close
@@ -468,6 +467,14 @@ test "a close that's past counts as the present time, but never moves later" {
   expect learner.move_close(closes, at(30)) == at(20)
   expect learner.move_close(at(0), at(30)) fails :not_after_opening
   expect learner.move_close(at(21), at(30)) fails :later_than_close
+}
+
+test "a close that's past counts as the present time even if the clock then goes back" {
+  var learner = Learner(usual)
+  expect learner.move_close(at(10), at(60)) == at(60)
+  expect counts_at(edit learner, [10]) == [250]
+  expect learner.move_close(at(60), at(each(70, 200))) == at(60)
+  expect must_offer(edit learner, at(55)).expires == at(60)
 }
 
 test "asking again for a close that's past brings the answer forward, and leaves the close" {
