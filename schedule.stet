@@ -85,7 +85,17 @@ pub fn Schedule.busy_time_left(self, now: Moment) -> Duration {
 }
 
 pub fn Schedule.has_weight_left(self, now: Moment) -> Bool {
-  now < @closes and not @split(now, now, @closes, @closes).whole.is_zero()
+  // There's more weight after `now` than after the close.
+  claim result == not @weight_after(@closes).is_at_least(@weight_after(now))
+
+  if now >= @closes {
+    proof weight_never_grows(self, @closes, now)
+    return false
+  }
+
+  whole = @split(now, now, @closes, @closes).whole
+  proof gap_shows_order(@weight_after(now), @weight_after(@closes), whole.value())
+  not whole.is_zero()
 }
 
 // Splits the weight from `since` to `until` at the two times between them.
@@ -223,4 +233,12 @@ pub proof fn weight_never_grows(schedule: Schedule, early: Moment, late: Moment)
   prove between == period.weight + later
   prove after.numerator.value() == later * after.denominator + period.weight * left
   prove after.numerator.value() <= between * after.denominator
+}
+
+// One weight is above another just when the gap that `split` finds between them isn't 0.
+proof fn gap_shows_order(a: Weight, b: Weight, gap: Int) {
+  require a.denominator > 0, b.denominator > 0, gap >= 0
+  require a.exceeds_by(b, gap, a.denominator * a.denominator * b.denominator * b.denominator)
+
+  claim (gap == 0) == b.is_at_least(a)
 }
