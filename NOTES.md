@@ -28,7 +28,7 @@ None.
 - The first offer may be at any level. After that the step is from the latest offer, whatever became of it.
 - An offer can't be accepted at the very moment when it expires, and can't be withdrawn before then.
 - `offer` and `set_stock` close every offer that has expired, and until then it counts among the open ones. A forecast closes none, but its figures treat one that has expired by its time as a no that took until its expiry. An answer that's too late closes just its own, as a no. A closed offer stays closed even if the clock goes back.
-- An open offer counts as a no by the share of its own life that has passed, which the close may have cut short, until it's answered, however long other answers have taken. If the clock goes back to before it was made, that share is 0.
+- An open offer counts as a no by the share of its own life that has passed, which may be less than the lifetime near the close, until it's answered, however long other answers have taken. If the clock goes back to before it was made, that share is 0.
 - Without a season, a call of `offer` that returns none still uses up an opportunity.
 - When the expected opportunities have run out, offers go on, and each is treated as the last. Without a season, there's then no more exploring.
 - Until a target is reached or has had its five offers, nothing drops it, even if the plan changes. Only an offer that's made counts toward the five, and the next choice may be the same target.
