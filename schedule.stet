@@ -231,6 +231,8 @@ pub proof fn weight_never_grows(schedule: Schedule, early: Moment, late: Moment)
   left = (period.ends - late).micros()
   later = schedule.season.weight_from(second + 1)
   prove between == period.weight + later
+
+  // The weight after `late` is that of the later periods, and of the part of this one that's left.
   prove after.numerator.value() == later * after.denominator + period.weight * left
   prove after.numerator.value() <= between * after.denominator
 }
