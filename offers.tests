@@ -1,10 +1,10 @@
+import ./tests/helpers { must_offer, must_quote }
+
 const start = Moment.from_seconds(1_800_000_000)
 
 fn seats(stock: Size, opportunities: Size) -> Terms {
   Terms { prices: [10, 20, 30, 40, 50], stock, opportunities, lifetime: 10m }
 }
-
-fn Learner.must_offer(edit self, now: Moment) -> Quote { @offer(now) else panic("a unit is free") }
 
 // Records the answers of this many buyers at each level, without moving the price. The units that
 // they take are added to the stock.
@@ -21,7 +21,7 @@ fn Learner.teach(edit self, yeses: [Size], buyers: Size) {
 // Makes this many offers that nobody answers yet, and returns their levels.
 fn Learner.next_levels(edit self, count: Size) -> List<Size> {
   var levels = List<Size>()
-  for _ in 0..count { levels.push(@must_offer(start).offer.level) }
+  for _ in 0..count { levels.push(must_offer(edit self, start).level) }
   levels
 }
 
@@ -36,7 +36,7 @@ test "terms that can't work are refused" {
 
 test "an offer comes with the curve and the expected leftover" {
   var learner = Learner(seats(100, 10))
-  Quote { offer, forecast } = learner.must_offer(start)
+  Quote { offer, forecast } = must_quote(edit learner, start)
   expect offer.expires == start + 10m and forecast.curve[offer.level].price == offer.price
   expect forecast.curve.map(point => point.price) == [10, 20, 30, 40, 50]
   expect 90.0 < forecast.expected_leftover < 100.0
@@ -45,12 +45,12 @@ test "an offer comes with the curve and the expected leftover" {
 
 test "the last unit is held until its offer is declined or expires" {
   var learner = Learner(seats(1, 10))
-  first = learner.must_offer(start).offer
+  first = must_offer(edit learner, start)
   expect learner.offer(start + 9m) is none
 
   learner.decline(first, start + 9m)
-  second = learner.must_offer(start + 9m).offer
-  third = learner.must_offer(second.expires).offer
+  second = must_offer(edit learner, start + 9m)
+  third = must_offer(edit learner, second.expires)
 
   // The unit has gone to the third offer, so even a clock that jumps back can't revive the second.
   expect learner.accept(second, start) fails NotOpen { id: second.id }
@@ -61,10 +61,10 @@ test "the last unit is held until its offer is declined or expires" {
 
 test "an open offer keeps its price while later ones move away" {
   var learner = Learner(seats(1000, 100))
-  early = learner.must_offer(start).offer
+  early = must_offer(edit learner, start)
   var latest = early
   for _ in 0..60 {
-    latest = learner.must_offer(start).offer
+    latest = must_offer(edit learner, start)
     if latest.price < early.price or early.price == 10 {
       _ = learner.accept(latest, start)
     } else {
@@ -78,8 +78,8 @@ test "an open offer keeps its price while later ones move away" {
 
 test "an offer that expires lowers the curve as a decline does" {
   var ignored = Learner(seats(5, 50)), declined = Learner(seats(5, 50))
-  before = ignored.must_offer(start)
-  declined.decline(declined.must_offer(start).offer, start)
+  before = must_quote(edit ignored, start)
+  declined.decline(must_offer(edit declined, start), start)
 
   after = ignored.forecast(start + 10m)
   expect after == declined.forecast(start + 10m)
@@ -102,15 +102,15 @@ test "the largest numbers and times work" {
     leftover_value: each(Int.min_value(), Int.max_value()),
   })
 
-  quote = learner.must_offer(start)
+  quote = must_quote(edit learner, start)
   expect 0.0 <= quote.forecast.expected_leftover <= F64(learner.stock())
   expect learner.accept(quote.offer, start + 1_000_000h) == quote.offer.price
 }
 
 test "the stock can change, but not to less than has been promised" {
   var learner = Learner(seats(5, 50))
-  _ = learner.accept(learner.must_offer(start).offer, start)
-  _ = learner.must_offer(start)
+  _ = learner.accept(must_offer(edit learner, start), start)
+  _ = must_offer(edit learner, start)
   expect learner.set_stock(1, start) fails StockPromised { promised: 2 }
   expect learner.stock() == 5
 
@@ -148,7 +148,7 @@ test "looking at the forecast changes none of the offers that follow" {
   for minute in 0..40 {
     now = start + minute * 1m
     _ = watched.forecast(now + ahead)
-    expect watched.must_offer(now) == unwatched.must_offer(now)
+    expect must_quote(edit watched, now) == must_quote(edit unwatched, now)
   }
 
   expect watched.open() == 10 and watched.opportunities == 20
@@ -156,7 +156,7 @@ test "looking at the forecast changes none of the offers that follow" {
 
 test "an offer that was seen to have expired stays closed when the clock goes back" {
   var learner = Learner(seats(5, 50))
-  offer = learner.must_offer(start).offer
+  offer = must_offer(edit learner, start)
   if each(true, false) {
     _ = learner.offer(offer.expires)
   } else {
@@ -168,7 +168,7 @@ test "an offer that was seen to have expired stays closed when the clock goes ba
 
 test "an offer that was refused as too late can't be sold by an answer with an earlier time" {
   var learner = Learner(seats(1, 50))
-  offer = learner.must_offer(start).offer
+  offer = must_offer(edit learner, start)
   if each(true, false) {
     expect learner.accept(offer, offer.expires) fails NotOpen { id: offer.id }
   } else {
@@ -229,7 +229,7 @@ test "each point's range is the middle 90% of the belief, to within a cell" {
 
   // A quote's own offer is open, so these are the 5th of Beta(50.5, 51.5) and the 95th of
   // Beta(51.5, 50.5).
-  quoted = learner.must_offer(start).forecast.curve[0]
+  quoted = must_quote(edit learner, start).forecast.curve[0]
   expect 0.4141 - 0.008 <= quoted.low <= 0.4141
   expect 0.5859 <= quoted.high <= 0.5859 + 0.009
 }
@@ -262,9 +262,9 @@ test "open offers slow the pace once, by what they're still likely to take" {
 
 test "one offer that was made while the clock was ahead doesn't hide the silence of the rest" {
   var learner = Learner(Terms { ..seats(1000, 1000), prices: [10] })
-  _ = learner.must_offer(start + 24h)
+  _ = must_offer(edit learner, start + 24h)
   for buyer in 0..100 {
-    offer = learner.must_offer(start).offer
+    offer = must_offer(edit learner, start)
     if buyer < 20 { _ = learner.accept(offer, start) }
   }
 
@@ -278,7 +278,7 @@ test "offers are mixed in the plan's shares" {
   var cheaper = 0
   for seed in 0..1000 {
     var learner = Learner { ..taught, rng: random.new(seed) }
-    if learner.must_offer(start + waited).offer.price == 30 { cheaper += 1 }
+    if must_offer(edit learner, start + waited).price == 30 { cheaper += 1 }
   }
 
   expect (F64(cheaper) / 1000.0).is_near(cheaper_share, 0.05)
@@ -289,13 +289,13 @@ test "the plan weighs what a sale gains over leftover_value" {
   (leftover_value, price) = each((-100, 10), (0, 20), (15, 30), (30, 40), (50, 50))
   var learner = Learner(Terms { ..seats(1000, 10), leftover_value })
   learner.teach([950, 800, 450, 200, 50], 1000)
-  expect learner.must_offer(start).offer.price == price
+  expect must_offer(edit learner, start).price == price
 }
 
 test "no price below leftover_value is offered, though every other is refused" {
   var learner = Learner(Terms { ..seats(100, 50), leftover_value: each(11, 30, 50) }, each(0..4))
   for _ in 0..60 {
-    Quote { offer, forecast } = learner.must_offer(start)
+    Quote { offer, forecast } = must_quote(edit learner, start)
     expect offer.price >= learner.leftover_value
     expect forecast.curve[forecast.plan.cheaper].price >= learner.leftover_value
     learner.decline(offer, start)
@@ -307,7 +307,7 @@ test "a margin is exact even when the prices are too large for a float" {
   terms = Terms { ..seats(1000, 10), prices: [base - 1, base + 1, base + 2], leftover_value: base }
   var learner = Learner(terms)
   learner.teach([900, 300, 250], 1000)
-  expect learner.must_offer(start).offer.price == base + 2
+  expect must_offer(edit learner, start).price == base + 2
 }
 
 test "once the opportunities have run out, each offer is the one that the forecast plans" {
@@ -317,7 +317,7 @@ test "once the opportunities have run out, each offer is the one that the foreca
   for minute in 0..30 {
     now = start + minute * 1m
     plan = learner.forecast(now).plan
-    offer = learner.must_offer(now).offer
+    offer = must_offer(edit learner, now)
     expect offer.level == plan.cheaper and offer.level == plan.dearer
     if minute % 3 == 0 { _ = learner.accept(offer, now) }
   }
@@ -331,7 +331,7 @@ test "an offer is chosen by the same evidence that its forecast shows" {
   var levels = Set<Size>()
   for micros in 0..100 {
     var later = copy learner
-    Quote { offer, forecast } = later.must_offer(start + micros * 1us)
+    Quote { offer, forecast } = must_quote(edit later, start + micros * 1us)
     expect forecast == later.forecast(offer.made) and offer.level == forecast.plan.dearer
     levels.add(offer.level)
   }
@@ -347,7 +347,7 @@ fn explorers(opportunities: Size) -> Int {
   var count = 0
   for seed in 0..400 {
     var learner = Learner { ..taught, rng: random.new(seed) }
-    if learner.must_offer(start).offer.level != planned { count += 1 }
+    if must_offer(edit learner, start).level != planned { count += 1 }
   }
 
   count

@@ -1,14 +1,11 @@
 // An answer counts only for the very offer that it names.
 import offers { Learner, NotOpen, Offer, Terms }
+import ./helpers { at, must_offer }
 
-const start = Moment.epoch()
+const start = at(0)
 
 fn one_seat(prices: List<Int>) -> Learner {
   Learner(Terms { prices, stock: 1, opportunities: 10, lifetime: 10m })
-}
-
-fn must_offer(edit learner: Learner, now: Moment) -> Offer {
-  learner.offer(now)?.offer else panic("a unit is free")
 }
 
 test "another learner's offer can't be answered, though it has the same id" {

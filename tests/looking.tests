@@ -1,5 +1,6 @@
 // Asking for a forecast, for any time, changes no later offer, sale or forecast.
-import offers { Learner, Offer, Period, Season, Terms }
+import offers { Learner, Offer, Terms }
+import ./helpers { at, season }
 
 type Minute = Int where -2 <= it <= 14
 type Few = Int where 0 <= it <= 5
@@ -16,17 +17,6 @@ type Call =
 
 // Just before the call, one of the two learners is asked for a forecast for the time `look`.
 data Step { look: Minute, call: Call, now: Minute }
-
-fn at(minutes: Int) -> Moment { Moment.epoch() + minutes * 1m }
-
-const season = Season {
-  opens: at(0),
-  periods: [
-    Period { ends: at(4), weight: 2 },
-    Period { ends: at(10), weight: 1 },
-    Period { ends: at(12), weight: 0 },
-  ],
-}
 
 type Sale { learner: Learner, made: List<Offer> = [] }
 
@@ -62,7 +52,8 @@ test "a sale that's looked at for any times goes just as one that isn't" (
   steps: List<Step>,
 ) {
   terms = Terms { prices: [10, 20, 30], stock: 5, opportunities: 20, lifetime: 3m }
-  for learner in [Learner(terms, seed), Learner(Terms { ..terms, season }, seed)] {
+  in_season = Terms { ..terms, season: season(0, [(4, 2), (10, 1), (12, 0)]) }
+  for learner in [Learner(terms, seed), Learner(in_season, seed)] {
     var watched = Sale { learner }, unwatched = Sale { learner }
     for Step { look, call, now } in steps {
       _ = watched.learner.forecast(at(look))

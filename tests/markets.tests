@@ -1,6 +1,7 @@
 // Runs the package against simulated buyers, whose true curve it isn't told.
 import offers { Forecast, Learner, Terms }
 import random
+import ./helpers { must_quote }
 
 const seeds = 24
 
@@ -116,7 +117,7 @@ test "quick yeses and silent noes don't make a price look sure to sell" {
   var learner = Learner(Terms { prices: [10], stock: 1000, opportunities: 1000, lifetime: 100s })
   for second in 0..200 {
     now = Moment.from_seconds(second)
-    quote = learner.offer(now) else panic("there's stock for everyone")
+    quote = must_quote(edit learner, now)
     if second % 2 == 0 { _ = learner.accept(quote.offer, now) }
 
     // The answers alone would say 1 at 100 seconds, and 2/3 at 200.

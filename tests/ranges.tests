@@ -1,10 +1,11 @@
 // A range allows for every open offer being declined, and for every one being accepted.
 import offers { Learner, Offer, Terms }
+import ./helpers { at, must_offer, must_quote }
 
-const start = Moment.epoch()
+const start = at(0)
 
 fn make_offers(edit learner: Learner, count: Size) -> List<Offer> {
-  List.filled_by(count, _ => learner.offer(start)?.offer else panic("a unit is free"))
+  List.filled_by(count, _ => must_offer(edit learner, start))
 }
 
 fn first_point(edit learner: Learner, now: Moment) -> Text {
@@ -29,7 +30,7 @@ test "a quote's range just holds its estimate and both outcomes, with its own of
   var learner = Learner(Terms { prices: [10, 20, 30], stock: 99, opportunities: 99, lifetime: 10m })
   var open = List<Offer>()
   for n in 0..18 {
-    offer = make_offers(edit learner, 1)[0]
+    offer = must_offer(edit learner, start)
     match n % 3 {
       0 => _ = learner.accept(offer, start)
       1 => learner.decline(offer, start)
@@ -38,7 +39,7 @@ test "a quote's range just holds its estimate and both outcomes, with its own of
   }
 
   now = start + each(0m, 4m)
-  quote = learner.offer(now) else panic("a unit is free")
+  quote = must_quote(edit learner, now)
   open.push(quote.offer)
   expect Set.of(open.map(offer => offer.level)).size >= 2
   expect quote.forecast == learner.forecast(now)

@@ -1,43 +1,7 @@
 // A sale with an opening and a close. Times are in minutes.
 import offers { BadClose, BadTerms, Learner, NoWeightLeft, NotOpen, Offer, Period, Season, Terms }
 import random
-
-fn at(minutes: Int) -> Moment { Moment.epoch() + minutes * 1m }
-
-// Each period is given as its end and its weight.
-fn season(opens: Int, periods: [(Int, Size)]) -> Season {
-  Season {
-    opens: at(opens),
-    periods: periods.map(((ends, weight)) => Period { ends: at(ends), weight }),
-  }
-}
-
-const usual = Terms {
-  prices: [50],
-  stock: 1000,
-  opportunities: 1000,
-  lifetime: 10m,
-  season: season(0, [(100, 1)]),
-}
-
-fn must_offer(edit learner: Learner, now: Moment) -> Offer {
-  learner.offer(now)?.offer else panic("the season is open and a unit is free")
-}
-
-// What the count reads after a forecast at each of these times in turn.
-fn counts_at(edit learner: Learner, minutes: [Int]) -> List<Int> {
-  var counts = List<Int>()
-  for minute in minutes {
-    _ = learner.forecast(at(minute))
-    counts.push(learner.opportunities)
-  }
-
-  counts
-}
-
-fn visit(edit learner: Learner, visitors: Size, minute: Int) {
-  for _ in 0..visitors { _ = learner.offer(at(minute)) }
-}
+import ./helpers { at, counts_at, estimate_at, leftover_at, must_offer, season, usual, visit }
 
 test "a season that can't work is refused, and each fault has its own message" {
   expect Learner(Terms { ..usual, season: season(0, []) }) fails :no_periods
@@ -230,10 +194,6 @@ fn sell_two_of_twenty(edit learner: Learner) -> List<Offer> {
   made[2..]
 }
 
-fn leftover_at(edit learner: Learner, minute: Int) -> Text {
-  learner.forecast(at(minute)).expected_leftover.to_fixed(2)
-}
-
 test "the leftover allows for the time that each no holds a unit" {
   var learner = Learner(crowded)
   for offer in sell_two_of_twenty(edit learner)[..9] { learner.decline(offer, at(4)) }
@@ -301,12 +261,12 @@ test "until the first no, each try takes a lifetime, and only open time counts" 
 test "a forecast for a later time counts expired offers as noes, but leaves them open" {
   var learner = Learner(Terms { ..usual, stock: 10 })
   made = List.filled_by(10, _ => must_offer(edit learner, at(0)))
-  expect learner.forecast(at(60)).curve[0].chance.to_fixed(2) == "0.05"
+  expect estimate_at(edit learner, 60) == "0.05"
   expect leftover_at(edit learner, 60) == "8.30"
   expect learner.open() == 10
 
   expect learner.accept(made[0], at(1)) == 50
-  expect learner.forecast(at(60)).curve[0].chance.to_fixed(2) == "0.14"
+  expect estimate_at(edit learner, 60) == "0.14"
   expect leftover_at(edit learner, 60) == "5.01"
 
   expect learner.offer(at(10)) is not none and learner.open() == 1

@@ -1,7 +1,8 @@
 // The price follows one choice of target for five offers at most.
 import offers { Learner, Terms }
+import ./helpers { at, must_offer }
 
-const start = Moment.epoch()
+const start = at(0)
 const countless = 1_000_000_000_000_000
 
 fn one_to_100(stock: Size, opportunities: Size, seed: Int) -> Learner {
@@ -15,7 +16,7 @@ type Reply = yes | no | silence
 fn next_prices(edit learner: Learner, count: Size, reply: Reply = :silence) -> List<Int> {
   var prices = List<Int>()
   for _ in 0..count {
-    offer = learner.offer(start)?.offer else panic("a unit is free")
+    offer = must_offer(edit learner, start)
     prices.push(offer.price)
     match reply {
       :yes => _ = learner.accept(offer, start)
