@@ -1,6 +1,6 @@
 // An answer counts only for the very offer that it names.
-import offers { Learner, NotOpen, Offer, Terms }
-import ./helpers { at, must_offer }
+import offers { Learner, NotOpen, Offer, StockPromised, Terms }
+import ./helpers { at, must_offer, usual }
 
 const start = at(0)
 
@@ -51,4 +51,14 @@ test "an answer counts only if all five fields match" {
   rebuilt = Offer { id, level, price, made, expires }
   expect learner.accept(rebuilt, start) == price
   expect learner.accept(rebuilt, start) fails NotOpen { id }
+}
+
+test "a change of stock that's refused still closes the offers that have expired" {
+  var learner = Learner(Terms { ..usual, stock: 5 })
+  first = must_offer(edit learner, at(0))
+  second = must_offer(edit learner, at(8))
+  expect learner.set_stock(0, at(10)) fails StockPromised { promised: 1 }
+  expect learner.stock() == 5 and learner.open() == 1
+  expect learner.accept(first, at(9)) fails NotOpen { id: first.id }
+  expect learner.accept(second, at(10)) == 50
 }

@@ -1,6 +1,6 @@
 // Asking for a forecast, for any time, changes no later offer, sale or forecast.
 import offers { Learner, Offer, Terms }
-import ./helpers { at, season }
+import ./helpers { at, estimate_at, leftover_at, must_offer, season, usual }
 
 type Minute = Int where -2 <= it <= 14
 type Few = Int where 0 <= it <= 5
@@ -61,4 +61,18 @@ test "a sale that's looked at for any times goes just as one that isn't" (
       expect watched.learner.open() == unwatched.learner.open()
     }
   }
+}
+
+test "an offer that a forecast counted as expired can still be declined in time" {
+  var learner = Learner(Terms { ..usual, stock: 10, opportunities: 1_000_000 })
+  first = must_offer(edit learner, at(0))
+  second = must_offer(edit learner, at(0))
+  learner.decline(first, at(4))
+
+  // The noes took 4 and 10, so the 84 minutes that are left give 12 tries.
+  expect estimate_at(edit learner, 16) == "0.17" and leftover_at(edit learner, 16) == "1.12"
+
+  // Now both took 4, which gives 21.
+  expect learner.decline(second, at(4)) succeeds
+  expect estimate_at(edit learner, 16) == "0.17" and leftover_at(edit learner, 16) == "0.22"
 }

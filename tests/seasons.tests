@@ -555,3 +555,24 @@ test "a sale that's told at 20 that it ends at 60 of 100 takes 5,200" {
 
   expect takings >= 24 * 5200
 }
+
+test "between the close and the deadline, an open offer ages but nobody is expected" {
+  var learner = Learner(Terms { ..usual, stock: 5, lifetime: 60m })
+  offer = must_offer(edit learner, at(40))
+  expect learner.move_close(at(60), at(50)) == at(100)
+
+  // The offer counts as half a no.
+  expect estimate_at(edit learner, 70) == "0.34" and leftover_at(edit learner, 70) == "4.83"
+  expect learner.opportunities == 0
+  expect learner.set_opportunities(10, at(70)) fails NoWeightLeft {}
+  expect learner.set_opportunities(0, at(70)) succeeds
+
+  expect learner.accept(offer, at(70)) == 50
+  expect estimate_at(edit learner, 70) == "0.75" and leftover_at(edit learner, 70) == "4.00"
+}
+
+test "visitors in a period of weight 0 are counted" {
+  var learner = Learner(Terms { ..usual, season: season(0, [(50, 0), (100, 1)]) })
+  for _ in 0..10 { expect learner.offer(at(20)) is not none }
+  expect counts_at(edit learner, [20, 50, 75]) == [1100, 1100, 92]
+}
