@@ -1,7 +1,7 @@
 // Runs the package against simulated buyers, whose true curve it isn't told.
-import offers { Forecast, Learner, Terms }
+import offers { Learner, Quote, Terms }
 import random
-import ./helpers { must_quote }
+import ./helpers { at, must_quote, season, usual }
 
 const seeds = 24
 
@@ -20,34 +20,65 @@ const tasks = Market {
   leftover_value: -8,
 }
 
-data Season { gain: Int, leftover: Int, offered: List<Int>, halfway: Forecast }
+// A sale to a market's buyers, who come evenly from minute 0 on. A buyer who accepts does so at
+// once, and so does one who declines, unless noes are silent.
+type Sale {
+  market: Market,
+  learner: Learner,
+  buyers: random.Rng,
+  time_between_buyers: Duration,
+  has_silent_noes: Bool = false,
 
-// One buyer comes each second, and answers at once.
-fn Market.run(self, stock: Size, opportunities: Size, seed: Int) -> Season {
-  terms = Terms {
-    prices: @prices,
-    stock,
-    opportunities,
-    lifetime: 1m,
-    leftover_value: @leftover_value,
+  // When the next buyer comes.
+  now: Moment = at(0),
+
+  // What the sales have made over `leftover_value`, and the price of each offer.
+  gain: Int = 0,
+  offered: List<Int> = [],
+}
+
+// The market's own prices and `leftover_value` take the place of those in `terms`.
+fn Sale.new(market: Market, terms: Terms, seed: Int, time_between_buyers: Duration) -> Sale {
+  priced = Terms { ..terms, prices: market.prices, leftover_value: market.leftover_value }
+  Sale {
+    market,
+    learner: Learner(priced, seed),
+    buyers: random.stream(seed, 1),
+    time_between_buyers,
+  }
+}
+
+fn Sale.serve_one(edit self) -> Quote? {
+  now = @now
+  @now += @time_between_buyers
+  quote = try @learner.offer(now)
+  @offered.push(quote.offer.price)
+
+  if @buyers.chance(@market.chances[quote.offer.level]) {
+    @gain += @learner.accept(quote.offer, now) - @market.leftover_value
+  } else if not @has_silent_noes {
+    @learner.decline(quote.offer, now)
   }
 
-  var learner = Learner(terms, seed), buyers = random.stream(seed, 1)
-  var gain = 0, offered = List<Int>(), halfway = learner.forecast(Moment.epoch())
-  for second in 0..opportunities {
-    now = Moment.from_seconds(second)
-    quote = learner.offer(now) else continue
-    offered.push(quote.offer.price)
-    if second == opportunities / 2 { halfway = quote.forecast }
+  quote
+}
 
-    if buyers.chance(@chances[quote.offer.level]) {
-      gain += learner.accept(quote.offer, now) - @leftover_value
-    } else {
-      learner.decline(quote.offer, now)
-    }
-  }
+fn Sale.serve(edit self, buyers: Size) {
+  for _ in 0..buyers { _ = @serve_one() }
+}
 
-  Season { gain, leftover: stock - learner.accepted(), offered, halfway }
+fn Sale.leftover(self) -> Int { @learner.stock() - @learner.accepted() }
+
+// Opens a sale with no season, to which one buyer comes each second.
+fn Market.open(self, stock: Size, opportunities: Size, seed: Int) -> Sale {
+  Sale(self, Terms { ..usual, stock, opportunities, lifetime: 1m, season: none }, seed, 1s)
+}
+
+// Runs such a sale to its end.
+fn Market.run(self, stock: Size, opportunities: Size, seed: Int) -> Sale {
+  var sale = @open(stock, opportunities, seed)
+  sale.serve(opportunities)
+  sale
 }
 
 // No seller can expect to gain more than this, even one who knows the curve and takes any step. It
@@ -85,19 +116,22 @@ test "scarce stock lasts nearly to the end, on a mix of two neighboring prices" 
   set_time_limit(120s)
 
   // A sale for 30% of the buyers lies between the 40% who pay 40 and the 20% who pay 50.
-  season = gentle.run(180, 600, each(0..seeds))
-  expect season.offered.size >= 570 and season.leftover <= 9
+  sale = gentle.run(180, 600, each(0..seeds))
+  expect sale.offered.size >= 570 and sale.leftover() <= 9
   for price in [40, 50] {
-    expect season.offered.count(offered => offered == price) >= 100
+    expect sale.offered.count(offered => offered == price) >= 100
   }
 
-  expect season.offered.count(offered => offered is 40 | 50) >= 450
+  expect sale.offered.count(offered => offered is 40 | 50) >= 450
 }
 
 test "the forecast at halfway is near the leftover at the end" {
   set_time_limit(120s)
-  season = cliff.run(each(300, 1000), 600, each(0..seeds))
-  expect season.halfway.expected_leftover.is_near(F64(season.leftover), 30.0)
+  var sale = cliff.open(each(300, 1000), 600, each(0..seeds))
+  sale.serve(300)
+  halfway = sale.serve_one() else panic("a unit is free")
+  sale.serve(299)
+  expect halfway.forecast.expected_leftover.is_near(F64(sale.leftover()), 30.0)
 }
 
 test "it explores early, and settles as time runs down" {
@@ -124,4 +158,62 @@ test "quick yeses and silent noes don't make a price look sure to sell" {
     if second >= 100 { expect 0.5 <= quote.forecast.curve[0].chance <= 0.68 }
     if second == 199 { expect quote.forecast.curve[0].chance <= 0.58 }
   }
+}
+
+// These have a season of 100 minutes, in which 600 buyers come if there's one every 10 seconds.
+const seats = Terms { ..usual, stock: 180, opportunities: 600 }
+
+test "a guess of twice or half the traffic still takes 7,400 of the ideal 7,800" {
+  set_time_limit(120s)
+  terms = Terms { ..seats, opportunities: each(1200, 300) }
+  var takings = 0
+  for seed in 0..seeds {
+    var sale = Sale(gentle, terms, seed, 10s)
+    sale.serve(600)
+    takings += sale.gain
+  }
+
+  expect takings >= seeds * 7400
+}
+
+test "an offer is chosen as it is without a season, for one more opportunity than the count" {
+  set_time_limit(120s)
+  terms = Terms { ..seats, opportunities: each(1200, 300) }
+  seed = each(0..3)
+  var sale = Sale(gentle, terms, seed, 10s)
+  var twin = Sale(gentle, Terms { ..terms, season: none }, seed, 10s)
+  for _ in 0..600 {
+    price = sale.serve_one()?.offer.price
+    twin.learner.set_opportunities(sale.learner.opportunities + 1, twin.now)
+    expect twin.serve_one()?.offer.price == price
+  }
+}
+
+test "a sale that's told at 20 that it ends at 60 of 100 takes 5,200" {
+  set_time_limit(120s)
+  var takings = 0
+  for seed in 0..seeds {
+    var sale = Sale(gentle, seats, seed, 10s)
+    sale.serve(120)
+    expect sale.learner.move_close(at(60), at(20)) == at(60)
+    sale.serve(240)
+    takings += sale.gain
+  }
+
+  expect takings >= seeds * 5200
+}
+
+test "with silent noes and a quiet period to come, the forecast is within 10 of what's left" {
+  set_time_limit(120s)
+  terms = Terms { ..seats, season: season(0, [(30, 1), (100, 0)]) }
+  var expected = 0.0, left = 0
+  for seed in 0..seeds {
+    var sale = Sale { ..Sale(gentle, terms, seed, 3s), has_silent_noes: true }
+    sale.serve(300)
+    expected += sale.learner.forecast(at(15)).expected_leftover
+    sale.serve(300)
+    left += sale.leftover()
+  }
+
+  expect (expected / F64(seeds)).is_near(F64(left) / F64(seeds), 10.0)
 }

@@ -1,6 +1,5 @@
 // A sale with an opening and a close. Times are in minutes.
 import offers { BadClose, BadTerms, Learner, NoWeightLeft, NotOpen, Offer, Period, Season, Terms }
-import random
 import ./helpers { at, counts_at, estimate_at, leftover_at, must_offer, season, usual, visit }
 
 test "a season that can't work is refused, and each fault has its own message" {
@@ -273,71 +272,6 @@ test "a forecast for a later time counts expired offers as noes, but leaves them
   expect learner.accept(made[1], at(9)) fails NotOpen { id: 2 }
 }
 
-const market = Terms { ..usual, prices: [10, 20, 30, 40, 50, 60], stock: 180 }
-const true_chances = [0.9, 0.75, 0.6, 0.4, 0.2, 0.1]
-
-// Gives the answer at once, and returns what was paid.
-fn answer(edit learner: Learner, offer: Offer, is_yes: Bool) -> Int {
-  if is_yes { return learner.accept(offer, offer.made) }
-  learner.decline(offer, offer.made)
-  0
-}
-
-test "a guess of twice or half the traffic still takes 7,400 of the ideal 7,800" {
-  set_time_limit(120s)
-  terms = Terms { ..market, opportunities: each(1200, 300) }
-  var takings = 0
-  for seed in 0..24 {
-    var learner = Learner(terms, seed), buyers = random.stream(seed, 1)
-    for visitor in 0..600 {
-      offer = learner.offer(at(0) + visitor * 10s)?.offer else continue
-      takings += answer(edit learner, offer, buyers.chance(true_chances[offer.level]))
-    }
-  }
-
-  expect takings >= 24 * 7400
-}
-
-test "with silent noes and a quiet period to come, the forecast is within 10 of what's left" {
-  set_time_limit(120s)
-  terms = Terms { ..market, opportunities: 600, season: season(0, [(30, 1), (100, 0)]) }
-  var expected = 0.0, left = 0
-  for seed in 0..24 {
-    var learner = Learner(terms, seed), buyers = random.stream(seed, 1)
-    for visitor in 0..600 {
-      now = at(0) + visitor * 3s
-      if now == at(15) { expected += learner.forecast(now).expected_leftover }
-      offer = learner.offer(now)?.offer else continue
-      if buyers.chance(true_chances[offer.level]) { _ = learner.accept(offer, now) }
-    }
-
-    left += learner.stock() - learner.accepted()
-  }
-
-  expect (expected / 24.0).is_near(F64(left) / 24.0, 10.0)
-}
-
-test "an offer is chosen as it is without a season, for one more opportunity than the count" {
-  set_time_limit(120s)
-  terms = Terms { ..market, opportunities: each(1200, 300) }
-  seed = each(0..3)
-  var learner = Learner(terms, seed), twin = Learner(Terms { ..terms, season: none }, seed)
-  var buyers = random.stream(seed, 1)
-  for visitor in 0..600 {
-    now = at(0) + visitor * 10s
-    made = learner.offer(now)?.offer
-    twin.set_opportunities(learner.opportunities + 1, now)
-    twins = twin.offer(now)?.offer
-    expect made?.price == twins?.price
-
-    if made is some(offer) and twins is some(twin_offer) {
-      is_yes = buyers.chance(true_chances[offer.level])
-      _ = answer(edit learner, offer, is_yes)
-      _ = answer(edit twin, twin_offer, is_yes)
-    }
-  }
-}
-
 test "offers end at a close that was brought forward" {
   var learner = Learner(Terms { ..usual, stock: 5 })
   early = must_offer(edit learner, at(20))
@@ -452,7 +386,7 @@ test "an offer that runs to the close holds the answer there until it's answered
   offer = must_offer(edit learner, at(95))
   now = at(each(96, 20))
   expect learner.move_close(now, now) == at(100)
-  _ = answer(edit learner, offer, each(true, false))
+  if each(true, false) { _ = learner.accept(offer, at(95)) } else { learner.decline(offer, at(95)) }
   expect learner.move_close(now, now) == now
 }
 
@@ -537,23 +471,6 @@ test "the leftover counts its tries up to a moved close" {
   expect learner.move_close(at(30), at(30)) == at(30)
   expect learner.offer(at(30)) is none
   expect learner.forecast(at(30)).expected_leftover == 18.0
-}
-
-test "a sale that's told at 20 that it ends at 60 of 100 takes 5,200" {
-  set_time_limit(120s)
-  var takings = 0
-  for seed in 0..24 {
-    var learner = Learner(Terms { ..market, opportunities: 600 }, seed)
-    var buyers = random.stream(seed, 1)
-    for visitor in 0..360 {
-      now = at(0) + visitor * 10s
-      if now == at(20) { expect learner.move_close(at(60), now) == at(60) }
-      offer = learner.offer(now)?.offer else continue
-      takings += answer(edit learner, offer, buyers.chance(true_chances[offer.level]))
-    }
-  }
-
-  expect takings >= 24 * 5200
 }
 
 test "between the close and the deadline, an open offer ages but nobody is expected" {
