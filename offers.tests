@@ -25,15 +25,6 @@ fn Learner.next_levels(edit self, count: Size) -> List<Size> {
   levels
 }
 
-test "terms that can't work are refused" {
-  terms = seats(5, 50)
-  expect Learner(Terms { ..terms, prices: [] }) fails :no_prices
-  expect Learner(Terms { ..terms, lifetime: each(0s, -1s) }) fails :no_lifetime
-  expect Learner(Terms { ..terms, max_step: 0 }) fails :no_step
-  expect Learner(Terms { ..terms, prices: [-1, -2] }) fails :nothing_to_gain
-  expect Learner(Terms { ..terms, prices: [-1, -2], leftover_value: -3 }) succeeds
-}
-
 test "an offer comes with the curve and the expected leftover" {
   var learner = Learner(seats(100, 10))
   Quote { offer, forecast } = must_quote(edit learner, start)

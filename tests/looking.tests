@@ -1,6 +1,6 @@
 // Asking for a forecast, for any time, changes no later offer, sale or forecast.
-import offers { Learner, Offer, Terms }
-import ./helpers { at, estimate_at, leftover_at, must_offer, season, usual }
+import offers { Learner, NotOpen, Offer, Terms }
+import ./helpers { at, counts_at, estimate_at, leftover_at, must_offer, season, usual }
 
 type Minute = Int where -2 <= it <= 14
 type Few = Int where 0 <= it <= 5
@@ -61,6 +61,28 @@ test "a sale that's looked at for any times goes just as one that isn't" (
       expect watched.learner.open() == unwatched.learner.open()
     }
   }
+}
+
+test "a forecast for a later time counts expired offers as noes, but leaves them open" {
+  var learner = Learner(Terms { ..usual, stock: 10 })
+  made = List.filled_by(10, _ => must_offer(edit learner, at(0)))
+  expect estimate_at(edit learner, 60) == "0.05"
+  expect leftover_at(edit learner, 60) == "8.30"
+  expect learner.open() == 10
+
+  expect learner.accept(made[0], at(1)) == 50
+  expect estimate_at(edit learner, 60) == "0.14"
+  expect leftover_at(edit learner, 60) == "5.01"
+
+  expect learner.offer(at(10)) is not none and learner.open() == 1
+  expect learner.accept(made[1], at(9)) fails NotOpen { id: 2 }
+}
+
+test "a forecast for a later time doesn't move the start of a revised guess" {
+  var learner = Learner(usual)
+  _ = learner.forecast(at(90))
+  learner.set_opportunities(200, at(50))
+  expect counts_at(edit learner, [50, 75]) == [200, 17]
 }
 
 test "an offer that a forecast counted as expired can still be declined in time" {

@@ -1,6 +1,27 @@
 // Which terms are taken, and why the rest are refused.
-import offers { Learner, Terms }
+import offers { BadTerms, Learner, Terms }
 import ./helpers { at, must_quote, season, usual }
+
+test "terms that can't work are refused" {
+  terms = Terms { ..usual, season: none }
+  expect Learner(Terms { ..terms, prices: [] }) fails :no_prices
+  expect Learner(Terms { ..terms, lifetime: each(0s, -1s) }) fails :no_lifetime
+  expect Learner(Terms { ..terms, max_step: 0 }) fails :no_step
+  expect Learner(Terms { ..terms, prices: [-1, -2] }) fails :nothing_to_gain
+  expect Learner(Terms { ..terms, prices: [-1, -2], leftover_value: -3 }) succeeds
+}
+
+test "a season that can't work is refused, and each fault has its own message" {
+  expect Learner(Terms { ..usual, season: season(0, []) }) fails :no_periods
+  expect Learner(Terms { ..usual, season: season(10, [(each(10, 9), 1)]) }) fails :times_not_rising
+  expect Learner(Terms {
+    ..usual,
+    season: season(0, [(50, 1), (each(50, 49), 1), (100, 1)]),
+  }) fails :times_not_rising
+
+  expect Learner(Terms { ..usual, season: season(0, [(50, 0), (100, 0)]) }) fails :no_weight
+  expect Set.of(BadTerms.all.map(fault => "{fault}")).size == BadTerms.all.size
+}
 
 test "terms with two faults are refused for the first" {
   expect Learner(Terms { ..usual, prices: [], lifetime: 0s }) fails :no_prices
