@@ -1,29 +1,18 @@
 // The stock, the offers that hold part of it, and the answers that each level has had.
 import sorted { SortedMap }
+import ./aging { Lifespan, OpenOffers, aging_rate }
 
 // An offer of one unit. It can be accepted before `expires`, but not at that moment.
 pub data Offer { id: Int, level: Size, price: Int, made: Moment, expires: Moment }
-
-// A whole life, in the fixed point that shares of a life are counted in. With floats, each offer
-// would leave a rounding error in a running total long after it had closed. This is fine enough for
-// the longest life, of 2^60 microseconds, and leaves an i128 room for 2^38 open offers.
-const whole_life: i128 = 0x100_0000_0000_0000_0000_0000
 
 // What became of the offers at one level. One that expired counts as declined.
 type Tally {
   accepted: Size = 0,
   declined: Size = 0,
-  open: Size = 0,
+  open: OpenOffers = OpenOffers(),
 
   // The sum of the times that the noes took, in microseconds.
   wait_total: i128 = 0,
-
-  // The sum of the times when the open offers with a full lifetime were made, in microseconds.
-  made_total: i128 = 0,
-
-  // The open offers that the deadline cuts short, and the sum of their aging rates.
-  cut_short: Size = 0,
-  rate_total: i128 = 0,
 }
 
 // What the offers at one level have shown. An open offer is partly a no and partly undecided.
@@ -46,12 +35,7 @@ pub StockPromised is Shown {
 }
 
 pub type Book {
-  pub readonly lifetime: Duration,
-
-  // In a season, every offer expires by this time. It's the close, or later if an open offer ran
-  // past a close that was brought forward.
-  pub readonly deadline: Moment?,
-
+  pub readonly lifespan: Lifespan,
   pub readonly stock: Size,
   pub readonly accepted: Size = 0,
   pub readonly open: Map<Int, Offer> = Map(),
@@ -62,13 +46,13 @@ pub type Book {
   // All have one lifetime and one deadline, so they expire in this order too.
   timeline: SortedMap<(Moment, Int), ()> = SortedMap.new(),
 }
-  claim @lifetime > 0s
+  claim @lifespan.lifetime > 0s
   claim @open.size + @accepted <= @stock
   claim every id, offer in @open {
     id == offer.id and id <= @last_id and offer.level < @tallies.size
   }
   claim every _, offer in @open {
-    offer.expires == expiry(offer.made, @lifetime, @deadline) and is_before(offer.made, @deadline)
+    offer.expires == @lifespan.expiry(offer.made) and @lifespan.is_before_deadline(offer.made)
   }
   claim @timeline.is_valid()
   claim every id, offer in @open { @timeline.has((offer.made, id)) }
@@ -76,28 +60,28 @@ pub type Book {
     @open.get(entry.key.1) is some(offer) and offer.made == entry.key.0
   }
   claim every method {
-    @tallies.size == old @tallies.size and @lifetime == old @lifetime
+    @tallies.size == old @tallies.size and @lifespan.lifetime == old @lifespan.lifetime
   }
-  claim every method except [move_deadline] { @deadline == old @deadline }
+  claim every method except [move_deadline] { @lifespan.deadline == old @lifespan.deadline }
 
   // The curve is fitted to the tallies alone, so they have to agree with the offers.
   claim every level, tally in @tallies {
-    tally.open == @open.values().count(offer => offer.level == level)
+    tally.open.count == @open.values().count(offer => offer.level == level)
   }
   claim every level, tally in @tallies {
-    tally.made_total == @open.values().sum(offer => {
-      is_counted = offer.level == level and not offer.is_cut_short(@lifetime, @deadline)
+    tally.open.made_total == @open.values().sum(offer => {
+      is_counted = offer.level == level and not @lifespan.cuts_short(offer)
       if is_counted { offer.made.micros() } else { 0 }
     })
   }
   claim every level, tally in @tallies {
-    tally.cut_short == @open.values()
-      .count(offer => offer.level == level and offer.is_cut_short(@lifetime, @deadline))
+    tally.open.cut_short
+      == @open.values().count(offer => offer.level == level and @lifespan.cuts_short(offer))
   }
   claim every level, tally in @tallies {
-    tally.rate_total == @open.values().sum(offer => {
-      is_counted = offer.level == level and offer.is_cut_short(@lifetime, @deadline)
-      if is_counted { offer.aging_rate() } else { 0 }
+    tally.open.rate_total == @open.values().sum(offer => {
+      is_counted = offer.level == level and @lifespan.cuts_short(offer)
+      if is_counted { aging_rate(offer) } else { 0 }
     })
   }
   claim @tallies.sum(tally => tally.accepted) == @accepted
@@ -115,7 +99,8 @@ pub fn Book.new(stock: Size, levels: Size, lifetime: Duration, deadline: Moment?
 
   claim every tally in result.tallies { tally.offers() == 0 }
 
-  Book { lifetime, deadline, stock, tallies: List.filled(levels, Tally {}) }
+  lifespan = Lifespan { lifetime, deadline }
+  Book { lifespan, stock, tallies: List.filled(levels, Tally {}) }
 }
 
 pub fn Book.levels(self) -> Size { @tallies.size }
@@ -135,29 +120,26 @@ pub fn Book.set_stock(edit self, stock: Size) fails StockPromised {
 // Brings the deadline as near to `wanted` as it can come without cutting an open offer short, and
 // returns it. So each open offer keeps its expiry, and its place in the tallies.
 pub fn Book.move_deadline(edit self, wanted: Moment) -> Moment {
-  proved require @deadline is some(end) and wanted <= end
+  proved require @lifespan.deadline is some(end) and wanted <= end
 
-  claim @deadline == result and old @deadline is some(before) and wanted <= result <= before
+  claim @lifespan.deadline == result
+    and old @lifespan.deadline is some(before)
+    and wanted <= result <= before
   claim every _, offer in @open { offer.expires <= result }
   claim result == wanted or any _, offer in @open { offer.expires == result }
-  claim identical(self, Book { ..old self, deadline: @deadline })
+  claim identical(self, Book { ..old self, lifespan: @lifespan })
 
   var deadline = wanted
-  if @timeline.last() is some(newest) {
-    offer = @open.get(newest.key.1) else panic("only open offers are on the timeline")
-    deadline = max(wanted, offer.expires)
-  }
-
-  @deadline = deadline
+  if @timeline.last() is some(newest) { deadline = max(wanted, @offer_at(newest.key).expires) }
+  @lifespan.deadline = deadline
   deadline
 }
 
 // Holds a unit for a new offer.
 pub fn Book.add(edit self, level: Size, price: Int, now: Moment) -> Offer {
-  require @free() > 0, level < @levels(), is_before(now, @deadline)
+  require @free() > 0, level < @levels(), @lifespan.is_before_deadline(now)
 
-  claim result
-    == Offer { id: @last_id, level, price, made: now, expires: expiry(now, @lifetime, @deadline) }
+  claim result == Offer { id: @last_id, level, price, made: now, expires: @lifespan.expiry(now) }
   claim @last_id == old @last_id + 1
   claim @open.get(result.id) == result
   claim every other: Int {
@@ -170,17 +152,11 @@ pub fn Book.add(edit self, level: Size, price: Int, now: Moment) -> Offer {
   }
 
   @last_id += 1
-  offer = Offer {
-    id: @last_id,
-    level,
-    price,
-    made: now,
-    expires: expiry(now, @lifetime, @deadline),
-  }
+  offer = Offer { id: @last_id, level, price, made: now, expires: @lifespan.expiry(now) }
 
   @open[offer.id] = offer
   _ = @timeline.put((offer.made, offer.id), ())
-  @tallies[level].add_open(offer, offer.is_cut_short(@lifetime, @deadline))
+  @tallies[level].open.add(offer, @lifespan)
   offer
 }
 
@@ -205,11 +181,11 @@ pub fn Book.answer(edit self, offer: Offer, is_accepted: Bool, now: Moment) fail
   // Every book counts its ids from 1, so the id alone could be that of another book's offer.
   if @open.get(offer.id) != offer { fail NotOpen { id: offer.id } }
   if offer.has_expired(now) {
-    @close(offer, false, now)
+    @close(offer, now, is_accepted: false)
     fail NotOpen { id: offer.id }
   }
 
-  @close(offer, is_accepted, now)
+  @close(offer, now, is_accepted)
 }
 
 // Closes the offers whose time is up, which frees their units.
@@ -222,9 +198,9 @@ pub fn Book.expire(edit self, now: Moment) {
   while @timeline.first() is some(oldest) {
     decreases @open.size
 
-    offer = @open.get(oldest.key.1) else panic("only open offers are on the timeline")
+    offer = @offer_at(oldest.key)
     if not offer.has_expired(now) { return }
-    @close(offer, false, now)
+    @close(offer, now, is_accepted: false)
   }
 }
 
@@ -235,9 +211,9 @@ fn Book.tallies_at(self, now: Moment) -> List<Tally> {
 
   var tallies = copy @tallies
   for entry in @timeline.iter() {
-    offer = @open.get(entry.key.1) else panic("only open offers are on the timeline")
+    offer = @offer_at(entry.key)
     if not offer.has_expired(now) { break }
-    tallies[offer.level].close(offer, offer.is_cut_short(@lifetime, @deadline), false, now)
+    tallies[offer.level].close(offer, @lifespan, now, is_accepted: false)
   }
 
   tallies
@@ -253,19 +229,19 @@ pub fn Book.evidence(self, now: Moment) -> List<Evidence> {
 
   // If the clock has gone back, some offers were made after `now`. They haven't waited at all, so
   // this takes them out of the sums.
-  var waiting = copy tallies
+  var waiting = tallies.map(tally => tally.open)
   for entry in @timeline.iter().greater_than((now, Int.max_value())) {
-    offer = @open.get(entry.key.1) else panic("only open offers are on the timeline")
-    waiting[offer.level].remove_open(offer, offer.is_cut_short(@lifetime, @deadline))
+    offer = @offer_at(entry.key)
+    waiting[offer.level].remove(offer, @lifespan)
   }
 
   List.filled_by(tallies.size, level => {
     tally = tallies[level]
-    silent = min(waiting[level].lives_passed(now, @lifetime, @deadline), F64(tally.open))
+    silent = min(waiting[level].lives_passed(now, @lifespan), F64(tally.open.count))
     Evidence {
       yeses: F64(tally.accepted),
       noes: F64(tally.declined) + silent,
-      undecided: F64(tally.open) - silent,
+      undecided: F64(tally.open.count) - silent,
     }
   })
 }
@@ -277,9 +253,9 @@ pub fn Book.evidence_after(self, is_accepted: Bool, now: Moment) -> List<Evidenc
 
   @tallies_at(now).map(tally => {
     if is_accepted {
-      Evidence { yeses: F64(tally.accepted + tally.open), noes: F64(tally.declined) }
+      Evidence { yeses: F64(tally.accepted + tally.open.count), noes: F64(tally.declined) }
     } else {
-      Evidence { yeses: F64(tally.accepted), noes: F64(tally.declined + tally.open) }
+      Evidence { yeses: F64(tally.accepted), noes: F64(tally.declined + tally.open.count) }
     }
   })
 }
@@ -290,52 +266,18 @@ pub fn Book.mean_wait(self, now: Moment) -> F64 {
   tallies = @tallies_at(now)
   noes = tallies.sum(tally => tally.declined)
   waited = tallies.sum(tally => tally.wait_total)
-  if noes == 0 { F64(@lifetime.micros()) } else { F64(waited) / F64(noes) }
+  if noes == 0 { F64(@lifespan.lifetime.micros()) } else { F64(waited) / F64(noes) }
 }
 
-fn is_before(now: Moment, deadline: Moment?) -> Bool {
-  if deadline is some(end) { now < end } else { true }
-}
-
-fn expiry(made: Moment, lifetime: Duration, deadline: Moment?) -> Moment {
-  if deadline is some(end) { min(made + lifetime, end) } else { made + lifetime }
+// Returns the open offer that has this place on the timeline.
+fn Book.offer_at(self, key: (Moment, Int)) -> Offer {
+  @open.get(key.1) else panic("only open offers are on the timeline")
 }
 
 fn Offer.has_expired(self, now: Moment) -> Bool { now >= @expires }
 
-fn Offer.is_cut_short(self, lifetime: Duration, deadline: Moment?) -> Bool {
-  deadline is some(end) and end - @made < lifetime
-}
-
-// The share of its life that passes in each microsecond, out of `whole_life`. It's rounded up, so
-// that an offer that has just been made counts as exactly none of a no.
-fn Offer.aging_rate(self) -> i128 {
-  life = (@expires - @made).micros()
-  (whole_life + life - 1) / life
-}
-
-fn Tally.add_open(edit self, offer: Offer, is_cut_short: Bool) {
-  @open += 1
-  if is_cut_short {
-    @cut_short += 1
-    @rate_total += offer.aging_rate()
-  } else {
-    @made_total += offer.made.micros()
-  }
-}
-
-fn Tally.remove_open(edit self, offer: Offer, is_cut_short: Bool) {
-  @open -= 1
-  if is_cut_short {
-    @cut_short -= 1
-    @rate_total -= offer.aging_rate()
-  } else {
-    @made_total -= offer.made.micros()
-  }
-}
-
-fn Tally.close(edit self, offer: Offer, is_cut_short: Bool, is_accepted: Bool, now: Moment) {
-  @remove_open(offer, is_cut_short)
+fn Tally.close(edit self, offer: Offer, lifespan: Lifespan, now: Moment, is_accepted: Bool) {
+  @open.remove(offer, lifespan)
   if is_accepted {
     @accepted += 1
   } else {
@@ -344,28 +286,16 @@ fn Tally.close(edit self, offer: Offer, is_cut_short: Bool, is_accepted: Bool, n
   }
 }
 
-// Adds up the share of each open offer's life that has passed. None may have been made after `now`.
-fn Tally.lives_passed(self, now: Moment, lifetime: Duration, deadline: Moment?) -> F64 {
-  waited = i128(@open - @cut_short) * now.micros() - @made_total
-  of_full_lives = F64(waited) / F64(lifetime.micros())
-  end = deadline else return of_full_lives
-
-  // Those that are cut short all have the same time left, so one product gives what's left of all
-  // their lives.
-  left = @rate_total * max(end - now, 0s).micros()
-  of_full_lives + F64(max(whole_life * @cut_short - left, 0)) / F64(whole_life)
-}
-
-fn Book.close(edit self, offer: Offer, is_accepted: Bool, now: Moment) {
+fn Book.close(edit self, offer: Offer, now: Moment, is_accepted: Bool) {
   proved require @open.get(offer.id) == offer
 
   @open.swap_remove(offer.id)
   _ = @timeline.remove((offer.made, offer.id))
-  @tallies[offer.level].close(offer, offer.is_cut_short(@lifetime, @deadline), is_accepted, now)
+  @tallies[offer.level].close(offer, @lifespan, now, is_accepted)
   if is_accepted { @accepted += 1 }
 }
 
-spec fn Tally.offers(self) -> Int { @accepted + @declined + @open }
+spec fn Tally.offers(self) -> Int { @accepted + @declined + @open.count }
 
 // No offer has been added or altered, and any that's gone had run out of time.
 spec fn only_expired(before: Map<Int, Offer>, after: Map<Int, Offer>, now: Moment) -> Bool {

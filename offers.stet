@@ -127,11 +127,11 @@ pub type Learner {
 }
   claim @book.levels() == @ladder.prices.size
   claim if @close() is some(closes) {
-    @book.deadline is some(deadline) and closes <= deadline
+    @book.lifespan.deadline is some(deadline) and closes <= deadline
   } else {
-    @book.deadline is none
+    @book.lifespan.deadline is none
   }
-  claim if @season() is some(season) and @book.deadline is some(deadline) {
+  claim if @season() is some(season) and @book.lifespan.deadline is some(deadline) {
     deadline <= season.periods[season.periods.size - 1].ends
   }
   claim @can_offer(@ladder.prices.size - 1)
@@ -144,7 +144,7 @@ pub type Learner {
   claim @offers_on_target <= 5
   claim every pub method {
     @ladder == old @ladder
-      and @book.lifetime == old @book.lifetime
+      and @book.lifespan.lifetime == old @book.lifespan.lifetime
       and @leftover_value == old @leftover_value
       and @season() == old @season()
   }
@@ -168,7 +168,7 @@ pub type Learner {
   claim every pub method except [accept] { @accepted() == old @accepted() }
   claim every pub method except [set_stock] { @stock() == old @stock() }
   claim every pub method except [move_close] {
-    @close() == old @close() and @book.deadline == old @book.deadline
+    @close() == old @close() and @book.lifespan.deadline == old @book.lifespan.deadline
   }
 
   // No call alters an open offer, and no id is used again once its offer has closed.
@@ -191,11 +191,11 @@ pub fn Learner.new(terms: Terms, seed: Int = 0) -> Learner fails BadTerms {
     result.ladder.prices.all(price => terms.prices.has(price))
       and terms.prices.all(price => result.ladder.prices.has(price))
       and result.ladder.max_step == terms.max_step
-      and result.book.lifetime == terms.lifetime
+      and result.book.lifespan.lifetime == terms.lifetime
       and result.leftover_value == terms.leftover_value
       and result.season() == terms.season
       and result.close() == terms.season?.periods.last()?.ends
-      and result.book.deadline == result.close()
+      and result.book.lifespan.deadline == result.close()
       and result.opportunities == terms.opportunities
       and result.stock() == terms.stock
       and result.open() == 0
@@ -247,7 +247,10 @@ pub fn Learner.offer(edit self, now: Moment) -> Quote? {
       and offer.id == @book.last_id
       and @book.open.get(offer.id) == offer
       and offer.made == now
-      and offer.expires == min(now + @book.lifetime, @book.deadline else now + @book.lifetime)
+      and offer.expires == min(
+        now + @book.lifespan.lifetime,
+        @book.lifespan.deadline else now + @book.lifespan.lifetime,
+      )
       and @describes_ladder(forecast.curve)
       and just_holds(forecast.curve, @estimates_after(false, now), @estimates_after(true, now))
       and @can_follow(forecast.plan)
@@ -323,7 +326,7 @@ pub fn Learner.accept(edit self, offer: Offer, now: Moment) -> Int fails NotOpen
   claim if succeeds { result == offer.price }
 
   // Nothing is sold at or after the season's end, or the time that `move_close` last returned.
-  claim if succeeds and @book.deadline is some(deadline) { now < deadline }
+  claim if succeeds and @book.lifespan.deadline is some(deadline) { now < deadline }
   claim if succeeds and @season() is some(season) {
     season.periods.any(period => now < period.ends)
   }
@@ -422,9 +425,9 @@ pub fn Learner.move_close(edit self, closes: Moment, now: Moment) -> Moment fail
 
   // No buyer loses an offer or any of its time, and only that can make the answer later.
   claim identical(@book.open, old @book.open)
-  claim if succeeds and old @book.deadline is some(before) {
+  claim if succeeds and old @book.lifespan.deadline is some(before) {
     earliest = min(max(closes, now), before)
-    @book.deadline == result
+    @book.lifespan.deadline == result
       and earliest <= result <= before
       and (every _, offer in @book.open { offer.expires <= result })
       and (result == earliest or any _, offer in @book.open { offer.expires == result })
@@ -445,7 +448,7 @@ pub fn Learner.move_close(edit self, closes: Moment, now: Moment) -> Moment fail
 
   wanted = max(closes, now)
   traffic.move_close(min(wanted, traffic.schedule.closes))
-  deadline = @book.deadline else panic("a season's offers have a deadline")
+  deadline = @book.lifespan.deadline else panic("a season's offers have a deadline")
   @book.move_deadline(min(wanted, deadline))
 }
 
