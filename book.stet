@@ -18,6 +18,18 @@ type Tally {
 // What the offers at one level have shown. An open offer is partly a no and partly undecided.
 pub data Evidence { yeses: F64 = 0.0, noes: F64 = 0.0, undecided: F64 = 0.0 }
 
+// What the book shows at one time, with each offer that has expired by then as a no.
+pub data Snapshot {
+  // Each level's evidence, and what it would be if every open offer got the same answer now.
+  evidence: List<Evidence>,
+  if_declined: List<Evidence>,
+  if_accepted: List<Evidence>,
+
+  // The mean time that a no has held its unit, in microseconds. Until the first no, it's the
+  // lifetime.
+  mean_wait: F64,
+}
+
 // The offer has expired or been answered, or this learner never made it.
 pub data NotOpen { id: Int }
 
@@ -204,6 +216,21 @@ pub fn Book.expire(edit self, now: Moment) {
   }
 }
 
+pub fn Book.snapshot(self, now: Moment) -> Snapshot {
+  claim result.evidence.size == @levels()
+  claim result.if_declined.size == @levels() and result.if_accepted.size == @levels()
+
+  tallies = @tallies_at(now)
+  noes = tallies.sum(tally => tally.declined)
+  waited = tallies.sum(tally => tally.wait_total)
+  Snapshot {
+    evidence: @evidence_from(tallies, now),
+    if_declined: tallies.map(tally => tally.if_declined()),
+    if_accepted: tallies.map(tally => tally.if_accepted()),
+    mean_wait: if noes == 0 { F64(@lifespan.lifetime.micros()) } else { F64(waited) / F64(noes) },
+  }
+}
+
 // Returns the tallies that `expire` would leave, but closes no offer. Of the offers that are still
 // running, it visits only the oldest.
 fn Book.tallies_at(self, now: Moment) -> List<Tally> {
@@ -222,10 +249,8 @@ fn Book.tallies_at(self, now: Moment) -> List<Tally> {
 // Returns each level's evidence. A yes often comes at once and a no only by expiry, so the answers
 // alone would make every price look too good. An open offer therefore counts as a no by the share
 // of its own life that has passed.
-pub fn Book.evidence(self, now: Moment) -> List<Evidence> {
-  claim result.size == @levels()
-
-  tallies = @tallies_at(now)
+fn Book.evidence_from(self, tallies: [Tally], now: Moment) -> List<Evidence> {
+  claim result.size == tallies.size
 
   // If the clock has gone back, some offers were made after `now`. They haven't waited at all, so
   // this takes them out of the sums.
@@ -246,44 +271,9 @@ pub fn Book.evidence(self, now: Moment) -> List<Evidence> {
   })
 }
 
-// Returns the evidence that each level would have if every open offer got this answer now. It's too
-// late for one that has expired, which is a no either way.
-pub fn Book.evidence_after(self, is_accepted: Bool, now: Moment) -> List<Evidence> {
-  claim result.size == @levels()
-
-  @tallies_at(now).map(tally => {
-    if is_accepted {
-      Evidence { yeses: F64(tally.accepted + tally.open.count), noes: F64(tally.declined) }
-    } else {
-      Evidence { yeses: F64(tally.accepted), noes: F64(tally.declined + tally.open.count) }
-    }
-  })
-}
-
-// Returns the mean time that a no has held its unit, in microseconds. Until the first no, it's the
-// lifetime.
-pub fn Book.mean_wait(self, now: Moment) -> F64 {
-  tallies = @tallies_at(now)
-  noes = tallies.sum(tally => tally.declined)
-  waited = tallies.sum(tally => tally.wait_total)
-  if noes == 0 { F64(@lifespan.lifetime.micros()) } else { F64(waited) / F64(noes) }
-}
-
 // Returns the open offer that has this place on the timeline.
 fn Book.offer_at(self, key: (Moment, Int)) -> Offer {
   @open.get(key.1) else panic("only open offers are on the timeline")
-}
-
-fn Offer.has_expired(self, now: Moment) -> Bool { now >= @expires }
-
-fn Tally.close(edit self, offer: Offer, lifespan: Lifespan, now: Moment, is_accepted: Bool) {
-  @open.remove(offer, lifespan)
-  if is_accepted {
-    @accepted += 1
-  } else {
-    @declined += 1
-    @wait_total += max(min(now, offer.expires) - offer.made, 0s).micros()
-  }
 }
 
 fn Book.close(edit self, offer: Offer, now: Moment, is_accepted: Bool) {
@@ -293,6 +283,26 @@ fn Book.close(edit self, offer: Offer, now: Moment, is_accepted: Bool) {
   _ = @timeline.remove((offer.made, offer.id))
   @tallies[offer.level].close(offer, @lifespan, now, is_accepted)
   if is_accepted { @accepted += 1 }
+}
+
+fn Offer.has_expired(self, now: Moment) -> Bool { now >= @expires }
+
+fn Tally.if_declined(self) -> Evidence {
+  Evidence { yeses: F64(@accepted), noes: F64(@declined + @open.count) }
+}
+
+fn Tally.if_accepted(self) -> Evidence {
+  Evidence { yeses: F64(@accepted + @open.count), noes: F64(@declined) }
+}
+
+fn Tally.close(edit self, offer: Offer, lifespan: Lifespan, now: Moment, is_accepted: Bool) {
+  @open.remove(offer, lifespan)
+  if is_accepted {
+    @accepted += 1
+  } else {
+    @declined += 1
+    @wait_total += max(min(now, offer.expires) - offer.made, 0s).micros()
+  }
 }
 
 spec fn Tally.offers(self) -> Int { @accepted + @declined + @open.count }

@@ -36,26 +36,28 @@ test "an offer with a distant expiry doesn't keep later offers from expiring" {
   _ = book.add(0, 10, at_second(0))
   book.expire(at_second(60))
   expect book.open.values() == [distant]
-  expect book.evidence(at_second(60)) == [Evidence { noes: 2.0, undecided: 1.0 }]
+  expect book.snapshot(at_second(60)).evidence == [Evidence { noes: 2.0, undecided: 1.0 }]
 }
 
 test "an open offer turns into a no as its time passes, until it's answered" {
   var book = Book(2, 1, 60s)
   first = book.add(0, 10, at_second(100))
-  expect book.evidence(at_second(100)) == [Evidence { undecided: 1.0 }]
+  expect book.snapshot(at_second(100)).evidence == [Evidence { undecided: 1.0 }]
 
   _ = book.add(0, 10, at_second(130))
-  expect book.evidence(at_second(145)) == [Evidence { noes: 1.0, undecided: 1.0 }]
+  expect book.snapshot(at_second(145)).evidence == [Evidence { noes: 1.0, undecided: 1.0 }]
 
   book.answer(first, true, at_second(145))
-  expect book.evidence(at_second(145)) == [Evidence { yeses: 1.0, noes: 0.25, undecided: 0.75 }]
+  expect book.snapshot(at_second(145)).evidence
+    == [Evidence { yeses: 1.0, noes: 0.25, undecided: 0.75 }]
 }
 
 test "however the clock jumps, an open offer is from none to all of a no" {
   var book = Book(1, 1, 60s)
   _ = book.add(0, 10, at_second(100))
-  expect book.evidence(at_second(each(99, -9_000_000_000))) == [Evidence { undecided: 1.0 }]
-  expect book.evidence(at_second(each(161, 9_000_000_000))) == [Evidence { noes: 1.0 }]
+  expect book.snapshot(at_second(each(99, -9_000_000_000))).evidence
+    == [Evidence { undecided: 1.0 }]
+  expect book.snapshot(at_second(each(161, 9_000_000_000))).evidence == [Evidence { noes: 1.0 }]
 }
 
 type Level = Int where 0 <= it <= 2
@@ -70,13 +72,13 @@ test "each open offer is as much evidence among others as it is alone" (
   for (level, made) in offers {
     var alone = Book(1, 1, lifetime)
     _ = alone.add(0, 10, at_second(made))
-    own = alone.evidence(at_second(now))[0]
+    own = alone.snapshot(at_second(now)).evidence[0]
     noes[level] += own.noes
     undecided[level] += own.undecided
     _ = book.add(level, 10, at_second(made))
   }
 
-  for level, seen in book.evidence(at_second(now)) {
+  for level, seen in book.snapshot(at_second(now)).evidence {
     expect seen.noes.is_near(noes[level], noes[level] * 1e-9)
     expect seen.undecided.is_near(undecided[level], undecided[level] * 1e-9)
   }
@@ -88,10 +90,12 @@ test "offers that the close cuts short each count by the share of their own life
     for _ in 0..30 { _ = book.add(0, 10, at_second(made)) }
   }
 
-  expect book.evidence(at_second(90)) == [Evidence { noes: 25.0 + 15.0 + 5.0, undecided: 45.0 }]
-  expect book.evidence(at_second(80)) == [Evidence { noes: 15.0, undecided: 75.0 }]
-  expect book.evidence(at_second(each(65, -9_000_000_000))) == [Evidence { undecided: 90.0 }]
-  expect book.evidence(at_second(each(100, 9_000_000_000))) == [Evidence { noes: 90.0 }]
+  expect book.snapshot(at_second(90)).evidence
+    == [Evidence { noes: 25.0 + 15.0 + 5.0, undecided: 45.0 }]
+  expect book.snapshot(at_second(80)).evidence == [Evidence { noes: 15.0, undecided: 75.0 }]
+  expect book.snapshot(at_second(each(65, -9_000_000_000))).evidence
+    == [Evidence { undecided: 90.0 }]
+  expect book.snapshot(at_second(each(100, 9_000_000_000))).evidence == [Evidence { noes: 90.0 }]
 }
 
 test "offers with the shortest life leave no trace on one with the longest" {
@@ -102,7 +106,7 @@ test "offers with the shortest life leave no trace on one with the longest" {
     book.answer(book.add(0, 10, closes - life * 1us), false, at_second(0))
   }
 
-  expect book.evidence(at_second(0))[0].undecided.is_near(0.5, 1e-8)
+  expect book.snapshot(at_second(0)).evidence[0].undecided.is_near(0.5, 1e-8)
 }
 
 // The times are in any order, and the close cuts short each offer that's made after 28 seconds.
@@ -117,7 +121,7 @@ test "the open offers count as the sum of the shares of their lives that have pa
   }
 
   book.expire(at_second(now))
-  for level, seen in book.evidence(at_second(now)) {
+  for level, seen in book.snapshot(at_second(now)).evidence {
     open = book.open.values().filter(offer => offer.level == level)
     passed = open.sum(offer => {
       max(at_second(now) - offer.made, 0s).float_seconds()
@@ -132,12 +136,12 @@ test "the open offers count as the sum of the shares of their lives that have pa
 test "a no's wait runs to its decline or its expiry, and is never below 0" {
   var book = Book(5, 2, 60s, at_second(100))
   book.answer(book.add(0, 10, at_second(0)), true, at_second(7))
-  expect book.mean_wait(at_second(0)) == 60e6
+  expect book.snapshot(at_second(0)).mean_wait == 60e6
 
   book.answer(book.add(0, 10, at_second(0)), false, at_second(20))
-  expect book.mean_wait(at_second(0)) == 20e6
+  expect book.snapshot(at_second(0)).mean_wait == 20e6
   book.answer(book.add(1, 20, at_second(50)), false, at_second(0))
-  expect book.mean_wait(at_second(0)) == 10e6
+  expect book.snapshot(at_second(0)).mean_wait == 10e6
 
   // These two are cut short by the close, and are seen to have expired long after it.
   expect book.answer(
@@ -146,7 +150,8 @@ test "a no's wait runs to its decline or its expiry, and is never below 0" {
     at_second(500),
   ) fails NotOpen { .. }
   _ = book.add(1, 20, at_second(96))
-  expect book.mean_wait(at_second(99)) == 20e6 and book.mean_wait(at_second(500)) == 16e6
+  expect book.snapshot(at_second(99)).mean_wait == 20e6
+    and book.snapshot(at_second(500)).mean_wait == 16e6
   book.expire(at_second(500))
-  expect book.mean_wait(at_second(99)) == 16e6
+  expect book.snapshot(at_second(99)).mean_wait == 16e6
 }

@@ -132,6 +132,9 @@ pub fn Belief.draw(self, edit rng: Rng) -> List<Chance> {
   chances
 }
 
+// Returns the estimates that this evidence leads to.
+pub fn estimates_from(evidence: [Evidence]) -> List<Estimate> { Belief(evidence).estimates() }
+
 // Returns the first cell at which the weights, which add up to 1, have reached this share.
 fn quantile(weights: [F64; cell_count], share: F64) -> Size {
   var total = 0.0

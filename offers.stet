@@ -10,8 +10,8 @@
 pub module
 
 import random
-import ./book { Book }
-import ./curve { Belief, Estimate }
+import ./book { Book, Evidence, Snapshot }
+import ./curve { Belief, Estimate, estimates_from }
 import ./ladder { Ladder }
 import ./pacing { Outlook }
 import ./schedule { Schedule, times_rise }
@@ -241,6 +241,7 @@ pub fn Learner.new(terms: Terms, seed: Int = 0) -> Learner fails BadTerms {
 // season isn't open. Either way, it uses up one opportunity, or with a season, counts them afresh.
 pub fn Learner.offer(edit self, now: Moment) -> Quote? {
   claim if result is some(Quote { offer, forecast }) {
+    seen = @book.snapshot(now)
     offer.price == @ladder.prices[offer.level]
       and @level == offer.level
       and offer.id == old @book.last_id + 1
@@ -252,7 +253,11 @@ pub fn Learner.offer(edit self, now: Moment) -> Quote? {
         @book.lifespan.deadline else now + @book.lifespan.lifetime,
       )
       and @describes_ladder(forecast.curve)
-      and just_holds(forecast.curve, @estimates_after(false, now), @estimates_after(true, now))
+      and just_holds(
+        forecast.curve,
+        estimates_from(seen.if_declined),
+        estimates_from(seen.if_accepted),
+      )
       and @can_follow(forecast.plan)
   } else {
     @level == old @level
@@ -299,17 +304,18 @@ pub fn Learner.offer(edit self, now: Moment) -> Quote? {
     return none
   }
 
-  belief = Belief(@book.evidence(now))
+  evidence = @book.snapshot(now).evidence
+  belief = Belief(evidence)
   estimates = belief.estimates()
   kept = @kept_target()
-  target = kept else @choose_target(estimates, belief.draw(edit @rng), now)
+  target = kept else @choose_target(estimates, belief.draw(edit @rng), evidence)
   level = @ladder.step_toward(@level else target, target)
   offer = @book.add(level, @ladder.prices[level], now)
   @level = level
   @target = target
   @offers_on_target = if kept is none { 1 } else { @offers_on_target + 1 }
   @use_opportunity()
-  Quote { offer, forecast: @forecast_from(estimates, now) }
+  Quote { offer, forecast: @forecast_from(estimates, @book.snapshot(now), now) }
 }
 
 // Records a yes, and returns the price that was offered. Every field has to match an open offer, or
@@ -357,13 +363,18 @@ pub fn Learner.decline(edit self, offer: Offer, now: Moment) fails NotOpen {
 // closes no offer and uses no opportunity. With a season, it first counts the opportunities afresh.
 pub fn Learner.forecast(edit self, now: Moment) -> Forecast {
   claim @describes_ladder(result.curve) and @can_follow(result.plan)
-  claim just_holds(result.curve, @estimates_after(false, now), @estimates_after(true, now))
+  claim just_holds(
+    result.curve,
+    estimates_from(@book.snapshot(now).if_declined),
+    estimates_from(@book.snapshot(now).if_accepted),
+  )
   claim if @season() is none { @opportunities == old @opportunities }
   claim identical(self, Learner { ..old self, opportunities: @opportunities })
   claim @counts_request(old self, now, 0)
 
   if @traffic is some(traffic) { @opportunities = traffic.opportunities_at(now) }
-  @forecast_from(Belief(@book.evidence(now)).estimates(), now)
+  seen = @book.snapshot(now)
+  @forecast_from(estimates_from(seen.evidence), seen, now)
 }
 
 // Changes how many more times you expect to call `offer`. With a season, it's a fresh guess for the
@@ -479,13 +490,18 @@ fn Learner.kept_target(self) -> Size? {
 // Plans for a curve that was drawn from the belief (Thompson sampling), so a level is tried for as
 // long as it might be the best. What's learned late has little time to pay off, so the drawn curve
 // gives way to the estimated one as the opportunities run down.
-fn Learner.choose_target(edit self, estimates: [Estimate], drawn: [Chance], now: Moment) -> Size {
+fn Learner.choose_target(
+  edit self,
+  estimates: [Estimate],
+  drawn: [Chance],
+  evidence: [Evidence],
+) -> Size {
   share_ahead = F64(@opportunities) / (F64(@opportunities) + F64(@book.last_id) + 1.0)
   chances: List<Chance> = List.filled_by(drawn.size, level => {
     share_ahead * drawn[level] + (1.0 - share_ahead) * estimates[level].chance
   })
 
-  plan = @plan_for(chances, @outlook(now))
+  plan = @plan_for(chances, @outlook(evidence))
   if @rng.chance(plan.cheaper_share) { plan.cheaper } else { plan.dearer }
 }
 
@@ -502,25 +518,21 @@ fn Learner.plan_for(self, chances: [Chance], outlook: Outlook) -> Plan {
   pacing.best_plan(margins, chances, outlook.pace(chances), floor)
 }
 
-fn Learner.outlook(self, now: Moment) -> Outlook {
-  Outlook {
-    unsold: @stock() - @accepted(),
-    opportunities: @opportunities,
-    evidence: @book.evidence(now),
-  }
+fn Learner.outlook(self, evidence: [Evidence]) -> Outlook {
+  Outlook { unsold: @stock() - @accepted(), opportunities: @opportunities, evidence }
 }
 
-fn Learner.forecast_from(self, estimates: [Estimate], now: Moment) -> Forecast {
+fn Learner.forecast_from(self, estimates: [Estimate], seen: Snapshot, now: Moment) -> Forecast {
   claim result.curve.size == estimates.size
   claim every level, point in result.curve { point.chance == estimates[level].chance }
-  claim just_holds(result.curve, @estimates_after(false, now), @estimates_after(true, now))
+  claim just_holds(result.curve, estimates_from(seen.if_declined), estimates_from(seen.if_accepted))
 
   chances = estimates.map(estimate => estimate.chance)
-  outlook = @outlook(now)
+  outlook = @outlook(seen.evidence)
   plan = @plan_for(chances, outlook)
 
   // Nobody can know how the open offers will end, so each range allows for both extremes.
-  (if_declined, if_accepted) = (@estimates_after(false, now), @estimates_after(true, now))
+  (if_declined, if_accepted) = (estimates_from(seen.if_declined), estimates_from(seen.if_accepted))
   points = List.filled_by(estimates.size, level => {
     chance = chances[level]
     low = min(chance, min(if_declined[level].low, if_accepted[level].low))
@@ -529,7 +541,7 @@ fn Learner.forecast_from(self, estimates: [Estimate], now: Moment) -> Forecast {
   })
 
   var expected_leftover = outlook.expected_leftover(chances, plan)
-  if @tries_left(now) is some(tries) {
+  if @tries_left(seen.mean_wait, now) is some(tries) {
     expected_leftover = max(expected_leftover, outlook.leftover_after_tries(chances, plan, tries))
   }
 
@@ -539,15 +551,9 @@ fn Learner.forecast_from(self, estimates: [Estimate], now: Moment) -> Forecast {
 // Each no ties up its unit for a while, so however many people come, a unit can be offered only so
 // many times before the close, and not while nobody is expected. There's no such limit without a
 // season, or if noes take no time.
-fn Learner.tries_left(self, now: Moment) -> F64? {
+fn Learner.tries_left(self, wait: F64, now: Moment) -> F64? {
   time_left = try @traffic?.schedule.busy_time_left(now)
-  wait = @book.mean_wait(now)
   if wait == 0.0 { none } else { max(F64(time_left.micros()) / wait, 1.0) }
-}
-
-// Returns the estimates that there would be if every open offer got this answer now.
-fn Learner.estimates_after(self, is_accepted: Bool, now: Moment) -> List<Estimate> {
-  Belief(@book.evidence_after(is_accepted, now)).estimates()
 }
 
 spec fn Learner.season(self) -> Season? { @traffic?.schedule.season }
