@@ -14,12 +14,15 @@ import ./book { Book, Evidence, Snapshot }
 import ./curve { Belief, Estimate, estimates_from }
 import ./ladder { Ladder }
 import ./pacing { Outlook }
-import ./schedule { Schedule, times_rise }
+import ./schedule { Schedule }
+import ./terms { can_work, check_terms }
 import ./traffic { Traffic }
 
 // The most offers that follow one choice of target, with the one that chose it.
 const max_offers_on_target = 5
 
+pub type Terms = terms.Terms
+pub type BadTerms = terms.BadTerms
 pub type Chance = curve.Chance
 pub type Count = traffic.Count
 pub type Offer = book.Offer
@@ -29,52 +32,6 @@ pub type NoWeightLeft = traffic.NoWeightLeft
 pub type Plan = pacing.Plan
 pub type Period = schedule.Period
 pub type Season = schedule.Season
-
-pub data Terms {
-  // The ladder, in any order and any unit. To pay a reward of 5, use a price of -5.
-  prices: List<Int>,
-
-  // How many offers can be accepted in all.
-  stock: Size,
-
-  // How many more times you expect to call `offer`. With a season, it's a guess for all of it.
-  opportunities: Size,
-
-  // How long an offer stays open if it isn't answered, unless the season closes first.
-  lifetime: Duration,
-
-  // How many levels of the ladder an offer may be from the one before it.
-  max_step: Size = 1,
-
-  // What a unit is worth if it's left over. If a task that's left undone costs you 9, this is -9.
-  leftover_value: Int = 0,
-
-  // When the sale opens and closes, and how its traffic is spread over that time.
-  season: Season? = none,
-}
-
-pub type BadTerms =
-  | no_prices
-  | no_lifetime
-  | no_step
-  | nothing_to_gain
-  | no_periods
-  | times_not_rising
-  | no_weight
-
-pub BadTerms is Shown {
-  fn text(self) -> Text {
-    match self {
-      :no_prices => "the ladder needs at least one price"
-      :no_lifetime => "an offer's lifetime has to be more than 0"
-      :no_step => "max_step has to be at least 1"
-      :nothing_to_gain => "every price is below leftover_value, so every sale would be a loss"
-      :no_periods => "a season needs at least one period"
-      :times_not_rising => "each period has to end after the opening and the period before it"
-      :no_weight => "at least one period needs a weight above 0"
-    }
-  }
-}
 
 pub type BadClose = no_season | later_than_close | not_after_opening
 
@@ -181,12 +138,7 @@ pub type Learner {
 // Starts a learner that has had no answers. The same terms, seed and calls always give the same
 // offers.
 pub fn Learner.new(terms: Terms, seed: Int = 0) -> Learner fails BadTerms {
-  claim succeeds
-    == (terms.lifetime > 0s
-      and terms.max_step >= 1
-      and terms.prices.any(price => price >= terms.leftover_value)
-      and if terms.season is some(season) { can_work(season) })
-
+  claim succeeds == can_work(terms)
   claim if succeeds {
     result.ladder.prices.all(price => terms.prices.has(price))
       and terms.prices.all(price => result.ladder.prices.has(price))
@@ -210,21 +162,7 @@ pub fn Learner.new(terms: Terms, seed: Int = 0) -> Learner fails BadTerms {
       and traffic.until == result.close()
   }
 
-  if terms.prices.is_empty() { fail :no_prices }
-  if terms.lifetime <= 0s { fail :no_lifetime }
-
-  // With no step, every offer would be stuck at the first guess.
-  if terms.max_step < 1 { fail :no_step }
-
-  // This is most likely a ladder of incentives whose leftover_value was forgotten.
-  if terms.prices.all(price => price < terms.leftover_value) { fail :nothing_to_gain }
-
-  if terms.season is some(season) {
-    if season.periods.is_empty() { fail :no_periods }
-    if not times_rise(season) { fail :times_not_rising }
-    if season.periods.all(period => period.weight == 0) { fail :no_weight }
-  }
-
+  check_terms(terms)
   ladder = Ladder(terms.prices, terms.max_step)
   traffic = terms.season.map(season => Traffic(Schedule(season), terms.opportunities))
   Learner {
@@ -575,15 +513,6 @@ spec fn Learner.counts_request(self, earlier: Learner, now: Moment, visitors: In
     and after.since == before.since
     and after.until == before.until
     and @opportunities == after.opportunities_at(now)
-}
-
-// The season has a period with some weight, and its times strictly rise.
-spec fn can_work(season: Season) -> Bool {
-  season.periods.any(period => period.weight > 0)
-    and season.opens < season.periods[0].ends
-    and every index in 1..season.periods.size {
-      season.periods[index - 1].ends < season.periods[index].ends
-    }
 }
 
 // The level is on the ladder, and a sale there is no loss.
