@@ -12,8 +12,9 @@ pub module
 import random
 import ./book { Book, Evidence, Snapshot }
 import ./curve { Belief, Estimate, estimates_from }
+import ./forecasting { describes, just_holds, make_forecast }
 import ./ladder { Ladder }
-import ./pacing { Outlook }
+import ./pacing { Outlook, keeps_to }
 import ./schedule { Schedule }
 import ./terms { can_work, check_terms }
 import ./traffic { Traffic }
@@ -29,6 +30,8 @@ pub type Offer = book.Offer
 pub type NotOpen = book.NotOpen
 pub type StockPromised = book.StockPromised
 pub type NoWeightLeft = traffic.NoWeightLeft
+pub type Point = forecasting.Point
+pub type Forecast = forecasting.Forecast
 pub type Plan = pacing.Plan
 pub type Period = schedule.Period
 pub type Season = schedule.Season
@@ -45,30 +48,12 @@ pub BadClose is Shown {
   }
 }
 
-// The chance that an offer at this price is accepted. The range is the narrowest that holds that
-// estimate, the 90% range if every open offer were declined, and the one if each that hasn't
-// expired were accepted.
-pub data Point { price: Int, chance: Chance, low: Chance, high: Chance }
-
-pub data Forecast {
-  // A point for each level, from the lowest price up.
-  curve: List<Point>,
-
-  // The best levels to offer from here on, if the curve is right.
-  plan: Plan,
-
-  // The units that this plan leaves over, on average. With a season, it allows for the time that
-  // each no holds a unit.
-  expected_leftover: F64,
-}
-
 // An offer, and the forecast just after it was made.
 pub data Quote { offer: Offer, forecast: Forecast }
 
 pub type Learner {
   ladder: Ladder,
   book: Book,
-  leftover_value: Int,
   rng: random.Rng,
   traffic: Traffic?,
 
@@ -91,18 +76,17 @@ pub type Learner {
   claim if @season() is some(season) and @book.lifespan.deadline is some(deadline) {
     deadline <= season.periods[season.periods.size - 1].ends
   }
-  claim @can_offer(@ladder.prices.size - 1)
-  claim if @level is some(level) { @can_offer(level) }
-  claim if @target is some(target) { @can_offer(target) }
+  claim @ladder.can_offer(@ladder.prices.size - 1)
+  claim if @level is some(level) { @ladder.can_offer(level) }
+  claim if @target is some(target) { @ladder.can_offer(target) }
   claim every _, offer in @book.open {
-    @can_offer(offer.level) and offer.price == @ladder.prices[offer.level]
+    @ladder.can_offer(offer.level) and offer.price == @ladder.prices[offer.level]
   }
   claim (@level is none) == (@target is none)
   claim @offers_on_target <= 5
   claim every pub method {
     @ladder == old @ladder
       and @book.lifespan.lifetime == old @book.lifespan.lifetime
-      and @leftover_value == old @leftover_value
       and @season() == old @season()
   }
 
@@ -144,7 +128,7 @@ pub fn Learner.new(terms: Terms, seed: Int = 0) -> Learner fails BadTerms {
       and terms.prices.all(price => result.ladder.prices.has(price))
       and result.ladder.max_step == terms.max_step
       and result.book.lifespan.lifetime == terms.lifetime
-      and result.leftover_value == terms.leftover_value
+      and result.ladder.leftover_value == terms.leftover_value
       and result.season() == terms.season
       and result.close() == terms.season?.periods.last()?.ends
       and result.book.lifespan.deadline == result.close()
@@ -163,12 +147,11 @@ pub fn Learner.new(terms: Terms, seed: Int = 0) -> Learner fails BadTerms {
   }
 
   check_terms(terms)
-  ladder = Ladder(terms.prices, terms.max_step)
+  ladder = Ladder(terms.prices, terms.max_step, terms.leftover_value)
   traffic = terms.season.map(season => Traffic(Schedule(season), terms.opportunities))
   Learner {
     book: Book(terms.stock, ladder.prices.size, terms.lifetime, traffic?.schedule.closes),
     ladder,
-    leftover_value: terms.leftover_value,
     rng: random.new(seed),
     traffic,
     opportunities: terms.opportunities,
@@ -190,13 +173,13 @@ pub fn Learner.offer(edit self, now: Moment) -> Quote? {
         now + @book.lifespan.lifetime,
         @book.lifespan.deadline else now + @book.lifespan.lifetime,
       )
-      and @describes_ladder(forecast.curve)
+      and describes(forecast.curve, @ladder)
       and just_holds(
         forecast.curve,
         estimates_from(seen.if_declined),
         estimates_from(seen.if_accepted),
       )
-      and @can_follow(forecast.plan)
+      and keeps_to(forecast.plan, @ladder)
   } else {
     @level == old @level
       and @book.last_id == old @book.last_id
@@ -206,7 +189,7 @@ pub fn Learner.offer(edit self, now: Moment) -> Quote? {
   claim if @is_out_of_season(now) { result is none }
 
   // Nothing is ever offered at a loss, not even on the way to another price.
-  claim if result is some(quote) { quote.offer.price >= @leftover_value }
+  claim if result is some(quote) { quote.offer.price >= @ladder.leftover_value }
 
   claim if result is some(quote) and old @level is some(previous) {
     (quote.offer.level - previous).abs() <= @ladder.max_step
@@ -300,7 +283,7 @@ pub fn Learner.decline(edit self, offer: Offer, now: Moment) fails NotOpen {
 // Returns the forecast for any time, in which an offer that has expired by then counts as a no. It
 // closes no offer and uses no opportunity. With a season, it first counts the opportunities afresh.
 pub fn Learner.forecast(edit self, now: Moment) -> Forecast {
-  claim @describes_ladder(result.curve) and @can_follow(result.plan)
+  claim describes(result.curve, @ladder) and keeps_to(result.plan, @ladder)
   claim just_holds(
     result.curve,
     estimates_from(@book.snapshot(now).if_declined),
@@ -439,21 +422,8 @@ fn Learner.choose_target(
     share_ahead * drawn[level] + (1.0 - share_ahead) * estimates[level].chance
   })
 
-  plan = @plan_for(chances, @outlook(evidence))
+  plan = @outlook(evidence).plan(@ladder, chances)
   if @rng.chance(plan.cheaper_share) { plan.cheaper } else { plan.dearer }
-}
-
-fn Learner.plan_for(self, chances: [Chance], outlook: Outlook) -> Plan {
-  claim @can_follow(result)
-
-  margins = @ladder.prices.map(price => F64(i128(price) - @leftover_value))
-
-  // A level that loses could only come out best if its chance were 0. The floor rules it out
-  // whatever the chances are.
-  floor = @ladder.prices.find_where(price => price >= @leftover_value)
-    else panic("the top price is no loss")
-
-  pacing.best_plan(margins, chances, outlook.pace(chances), floor)
 }
 
 fn Learner.outlook(self, evidence: [Evidence]) -> Outlook {
@@ -461,37 +431,8 @@ fn Learner.outlook(self, evidence: [Evidence]) -> Outlook {
 }
 
 fn Learner.forecast_from(self, estimates: [Estimate], seen: Snapshot, now: Moment) -> Forecast {
-  claim result.curve.size == estimates.size
-  claim every level, point in result.curve { point.chance == estimates[level].chance }
-  claim just_holds(result.curve, estimates_from(seen.if_declined), estimates_from(seen.if_accepted))
-
-  chances = estimates.map(estimate => estimate.chance)
-  outlook = @outlook(seen.evidence)
-  plan = @plan_for(chances, outlook)
-
-  // Nobody can know how the open offers will end, so each range allows for both extremes.
-  (if_declined, if_accepted) = (estimates_from(seen.if_declined), estimates_from(seen.if_accepted))
-  points = List.filled_by(estimates.size, level => {
-    chance = chances[level]
-    low = min(chance, min(if_declined[level].low, if_accepted[level].low))
-    high = max(chance, max(if_declined[level].high, if_accepted[level].high))
-    Point { price: @ladder.prices[level], chance, low, high }
-  })
-
-  var expected_leftover = outlook.expected_leftover(chances, plan)
-  if @tries_left(seen.mean_wait, now) is some(tries) {
-    expected_leftover = max(expected_leftover, outlook.leftover_after_tries(chances, plan, tries))
-  }
-
-  Forecast { curve: points, plan, expected_leftover }
-}
-
-// Each no ties up its unit for a while, so however many people come, a unit can be offered only so
-// many times before the close, and not while nobody is expected. There's no such limit without a
-// season, or if noes take no time.
-fn Learner.tries_left(self, wait: F64, now: Moment) -> F64? {
-  time_left = try @traffic?.schedule.busy_time_left(now)
-  if wait == 0.0 { none } else { max(F64(time_left.micros()) / wait, 1.0) }
+  busy_time_left = @traffic?.schedule.busy_time_left(now)
+  make_forecast(@ladder, estimates, seen, @outlook(seen.evidence), busy_time_left)
 }
 
 spec fn Learner.season(self) -> Season? { @traffic?.schedule.season }
@@ -513,42 +454,6 @@ spec fn Learner.counts_request(self, earlier: Learner, now: Moment, visitors: In
     and after.since == before.since
     and after.until == before.until
     and @opportunities == after.opportunities_at(now)
-}
-
-// The level is on the ladder, and a sale there is no loss.
-spec fn Learner.can_offer(self, level: Int) -> Bool {
-  0 <= level < @ladder.prices.size and @ladder.prices[level] >= @leftover_value
-}
-
-spec fn Learner.can_follow(self, plan: Plan) -> Bool {
-  @can_offer(plan.cheaper) and @can_offer(plan.dearer)
-}
-
-// The curve has a point for each price on the ladder, each range holds its estimate, and acceptance
-// never rises with price.
-spec fn Learner.describes_ladder(self, points: [Point]) -> Bool {
-  points.size == @ladder.prices.size
-    and (every level, point in points { point.price == @ladder.prices[level] })
-    and (every point in points { point.low <= point.chance <= point.high })
-    and every a in points {
-      every b in points {
-        if a.price < b.price { a.chance >= b.chance }
-      }
-    }
-}
-
-// Each point's range is the narrowest that holds its estimate and both of these ranges.
-spec fn just_holds(points: [Point], first: [Estimate], second: [Estimate]) -> Bool {
-  points.size == first.size and points.size == second.size and every level, point in points {
-    (a, b) = (first[level], second[level])
-    point.low <= point.chance <= point.high
-      and point.low <= a.low
-      and a.high <= point.high
-      and point.low <= b.low
-      and b.high <= point.high
-      and (point.low == point.chance or point.low == a.low or point.low == b.low)
-      and (point.high == point.chance or point.high == a.high or point.high == b.high)
-  }
 }
 
 // The level is the target if that's in reach, as any is for the first offer. Otherwise it's a whole

@@ -287,8 +287,8 @@ test "no price below leftover_value is offered, though every other is refused" {
   var learner = Learner(Terms { ..seats(100, 50), leftover_value: each(11, 30, 50) }, each(0..4))
   for _ in 0..60 {
     Quote { offer, forecast } = must_quote(edit learner, start)
-    expect offer.price >= learner.leftover_value
-    expect forecast.curve[forecast.plan.cheaper].price >= learner.leftover_value
+    expect offer.price >= learner.ladder.leftover_value
+    expect forecast.curve[forecast.plan.cheaper].price >= learner.ladder.leftover_value
     learner.decline(offer, start)
   }
 }

@@ -2,6 +2,7 @@
 import math { tau }
 import ./book { Evidence }
 import ./curve { Chance }
+import ./ladder { Ladder }
 import ./traffic { Count }
 
 // Offer the level `cheaper` with the chance `cheaper_share`, and otherwise `dearer`. They're either
@@ -27,6 +28,20 @@ pub fn Outlook.pace(self, chances: [Chance]) -> F64 {
 
   // Any opportunity that comes after the expected ones is treated as the last.
   spare / F64(max(@opportunities, 1))
+}
+
+// Returns the best plan for this ladder, if these are its chances.
+pub fn Outlook.plan(self, ladder: Ladder, chances: [Chance]) -> Plan {
+  claim keeps_to(result, ladder)
+
+  margins = ladder.prices.map(price => F64(i128(price) - ladder.leftover_value))
+
+  // A level that loses could only come out best if its chance were 0. The floor rules it out
+  // whatever the chances are.
+  floor = ladder.prices.find_where(price => price >= ladder.leftover_value)
+    else panic("the top price is no loss")
+
+  best_plan(margins, chances, @pace(chances), floor)
 }
 
 // Returns the plan that earns the most without selling faster than `pace`, or the top level if even
@@ -95,4 +110,9 @@ fn mean_positive_part(mean: F64, deviation: F64) -> F64 {
 
   // Far out in the tail the two terms cancel, and rounding could leave their sum below 0.
   max(mean * chance_positive + deviation * density, 0.0)
+}
+
+// Both of the plan's levels can be offered.
+pub spec fn keeps_to(plan: Plan, ladder: Ladder) -> Bool {
+  ladder.can_offer(plan.cheaper) and ladder.can_offer(plan.dearer)
 }
