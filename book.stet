@@ -117,6 +117,8 @@ pub fn Book.new(stock: Size, levels: Size, lifetime: Duration, deadline: Moment?
 
 pub fn Book.levels(self) -> Size { @tallies.size }
 
+pub fn Book.unsold(self) -> Size { @stock - @accepted }
+
 // The units that are neither sold nor held for an open offer.
 pub fn Book.free(self) -> Int { @stock - @accepted - @open.size }
 

@@ -10,7 +10,8 @@
 pub module
 
 import random
-import ./book { Book, Evidence, Snapshot }
+import ./book { Book, Snapshot }
+import ./course { Course, choose_target }
 import ./curve { Belief, Estimate, estimates_from }
 import ./forecasting { describes, just_holds, make_forecast }
 import ./ladder { Ladder }
@@ -18,9 +19,6 @@ import ./pacing { Outlook, keeps_to }
 import ./schedule { Schedule }
 import ./terms { can_work, check_terms }
 import ./traffic { Traffic }
-
-// The most offers that follow one choice of target, with the one that chose it.
-const max_offers_on_target = 5
 
 pub type Terms = terms.Terms
 pub type BadTerms = terms.BadTerms
@@ -57,12 +55,8 @@ pub type Learner {
   rng: random.Rng,
   traffic: Traffic?,
 
-  // The level of the latest offer, and the level that it was a step toward.
-  level: Size? = none,
-  target: Size? = none,
-
-  // The offers that have been made since that target was chosen, with the one that chose it.
-  offers_on_target: Size = 0,
+  // There's none until the first offer.
+  course: Course? = none,
 
   // With a season, each request for an offer or a forecast works this out afresh.
   pub readonly opportunities: Count,
@@ -77,13 +71,12 @@ pub type Learner {
     deadline <= season.periods[season.periods.size - 1].ends
   }
   claim @ladder.can_offer(@ladder.prices.size - 1)
-  claim if @level is some(level) { @ladder.can_offer(level) }
-  claim if @target is some(target) { @ladder.can_offer(target) }
+  claim if @course is some(course) {
+    @ladder.can_offer(course.level) and @ladder.can_offer(course.target)
+  }
   claim every _, offer in @book.open {
     @ladder.can_offer(offer.level) and offer.price == @ladder.prices[offer.level]
   }
-  claim (@level is none) == (@target is none)
-  claim @offers_on_target <= 5
   claim every pub method {
     @ladder == old @ladder
       and @book.lifespan.lifetime == old @book.lifespan.lifetime
@@ -92,11 +85,7 @@ pub type Learner {
 
   // Only `offer` makes an offer, moves the price or draws a random number.
   claim every pub method except [offer] {
-    @book.last_id == old @book.last_id
-      and @level == old @level
-      and @target == old @target
-      and @offers_on_target == old @offers_on_target
-      and identical(@rng, old @rng)
+    @book.last_id == old @book.last_id and @course == old @course and identical(@rng, old @rng)
   }
   claim every pub method except [offer, forecast, set_opportunities, move_close] {
     @opportunities == old @opportunities and identical(@traffic, old @traffic)
@@ -136,7 +125,7 @@ pub fn Learner.new(terms: Terms, seed: Int = 0) -> Learner fails BadTerms {
       and result.stock() == terms.stock
       and result.open() == 0
       and result.accepted() == 0
-      and result.level is none
+      and result.course is none
   }
 
   claim if succeeds and result.traffic is some(traffic) {
@@ -164,7 +153,7 @@ pub fn Learner.offer(edit self, now: Moment) -> Quote? {
   claim if result is some(Quote { offer, forecast }) {
     seen = @book.snapshot(now)
     offer.price == @ladder.prices[offer.level]
-      and @level == offer.level
+      and @course?.level == offer.level
       and offer.id == old @book.last_id + 1
       and offer.id == @book.last_id
       and @book.open.get(offer.id) == offer
@@ -181,7 +170,7 @@ pub fn Learner.offer(edit self, now: Moment) -> Quote? {
       )
       and keeps_to(forecast.plan, @ladder)
   } else {
-    @level == old @level
+    @course == old @course
       and @book.last_id == old @book.last_id
       and (@open() + @accepted() == @stock() or @is_out_of_season(now))
   }
@@ -191,20 +180,22 @@ pub fn Learner.offer(edit self, now: Moment) -> Quote? {
   // Nothing is ever offered at a loss, not even on the way to another price.
   claim if result is some(quote) { quote.offer.price >= @ladder.leftover_value }
 
-  claim if result is some(quote) and old @level is some(previous) {
-    (quote.offer.level - previous).abs() <= @ladder.max_step
+  claim if result is some(quote) and old @course is some(before) {
+    (quote.offer.level - before.level).abs() <= @ladder.max_step
   }
 
   // The price heads for its target by whole steps. It keeps that target until it gets there or has
   // followed it for five offers, and then the next offer chooses afresh.
-  spec chooses = result is not none and (old @level == old @target or old @offers_on_target == 5)
+  claim if result is not none and @course is some(after) {
+    after.is_step_from((old @course)?.level, @ladder.max_step)
+  }
 
-  claim if result is some(quote) { @steps_to_target(old @level, quote.offer.level) }
-  claim if chooses {
-    @offers_on_target == 1 and any Learner.choose_target returned chosen { @target == chosen }
-  } else {
-    @target == old @target
-      and @offers_on_target == old @offers_on_target + if result is none { 0 } else { 1 }
+  claim if result is not none and @course is some(after) {
+    if old @course is some(before) and before.level != before.target and before.offers != 5 {
+      after.target == before.target and after.offers == before.offers + 1
+    } else {
+      after.offers == 1 and any choose_target returned chosen { after.target == chosen }
+    }
   }
 
   claim if @season() is none { @opportunities == max(old @opportunities - 1, 0) }
@@ -217,25 +208,22 @@ pub fn Learner.offer(edit self, now: Moment) -> Quote? {
   }
 
   @book.expire(now)
-
-  // The count leaves out this visitor, whose own opportunity is used up below.
-  if edit @traffic is some(traffic) { @opportunities = traffic.visit(now) + 1 }
-  if @book.free() == 0 or not @is_open(now) {
-    @use_opportunity()
-    return none
-  }
+  opportunities = @count_request(now)
+  if @book.free() == 0 or not @is_open(now) { return none }
 
   evidence = @book.snapshot(now).evidence
   belief = Belief(evidence)
   estimates = belief.estimates()
-  kept = @kept_target()
-  target = kept else @choose_target(estimates, belief.draw(edit @rng), evidence)
-  level = @ladder.step_toward(@level else target, target)
-  offer = @book.add(level, @ladder.prices[level], now)
-  @level = level
-  @target = target
-  @offers_on_target = if kept is none { 1 } else { @offers_on_target + 1 }
-  @use_opportunity()
+  course = if @course is some(kept) and not kept.needs_target() {
+    kept.next(@ladder)
+  } else {
+    outlook = Outlook { unsold: @book.unsold(), opportunities, evidence }
+    target = choose_target(@ladder, outlook, belief, estimates, @book.last_id, edit @rng)
+    Course(@ladder, @course?.level, target)
+  }
+
+  @course = course
+  offer = @book.add(course.level, @ladder.prices[course.level], now)
   Quote { offer, forecast: @forecast_from(estimates, @book.snapshot(now), now) }
 }
 
@@ -396,43 +384,28 @@ pub fn Learner.open(self) -> Size { @book.open.size }
 // Without a season, a sale is always open.
 fn Learner.is_open(self, now: Moment) -> Bool { @traffic?.schedule.is_open(now) else true }
 
-// More opportunities may come than were expected.
-fn Learner.use_opportunity(edit self) {
-  if @opportunities > 0 { @opportunities -= 1 }
-}
+// Leaves `opportunities` as the count after this request for an offer. Returns the count before it,
+// which is what its offer is chosen for.
+fn Learner.count_request(edit self, now: Moment) -> Count {
+  if edit @traffic is some(traffic) {
+    @opportunities = traffic.visit(now)
+    return @opportunities + 1
+  }
 
-// A target is kept for a few offers. If each offer chose anew, the usual choice would keep pulling
-// the price back, and a promising level that's several steps away would never be tried. If it were
-// always kept until it's reached, the price could move away from the plan for a whole sale.
-fn Learner.kept_target(self) -> Size? {
-  if @level == @target or @offers_on_target >= max_offers_on_target { none } else { @target }
-}
-
-// Plans for a curve that was drawn from the belief (Thompson sampling), so a level is tried for as
-// long as it might be the best. What's learned late has little time to pay off, so the drawn curve
-// gives way to the estimated one as the opportunities run down.
-fn Learner.choose_target(
-  edit self,
-  estimates: [Estimate],
-  drawn: [Chance],
-  evidence: [Evidence],
-) -> Size {
-  share_ahead = F64(@opportunities) / (F64(@opportunities) + F64(@book.last_id) + 1.0)
-  chances: List<Chance> = List.filled_by(drawn.size, level => {
-    share_ahead * drawn[level] + (1.0 - share_ahead) * estimates[level].chance
-  })
-
-  plan = @outlook(evidence).plan(@ladder, chances)
-  if @rng.chance(plan.cheaper_share) { plan.cheaper } else { plan.dearer }
-}
-
-fn Learner.outlook(self, evidence: [Evidence]) -> Outlook {
-  Outlook { unsold: @stock() - @accepted(), opportunities: @opportunities, evidence }
+  // More opportunities may come than were expected.
+  expected = @opportunities
+  if expected > 0 { @opportunities -= 1 }
+  expected
 }
 
 fn Learner.forecast_from(self, estimates: [Estimate], seen: Snapshot, now: Moment) -> Forecast {
-  busy_time_left = @traffic?.schedule.busy_time_left(now)
-  make_forecast(@ladder, estimates, seen, @outlook(seen.evidence), busy_time_left)
+  outlook = Outlook {
+    unsold: @book.unsold(),
+    opportunities: @opportunities,
+    evidence: seen.evidence,
+  }
+
+  make_forecast(@ladder, estimates, seen, outlook, @traffic?.schedule.busy_time_left(now))
 }
 
 spec fn Learner.season(self) -> Season? { @traffic?.schedule.season }
@@ -454,18 +427,6 @@ spec fn Learner.counts_request(self, earlier: Learner, now: Moment, visitors: In
     and after.since == before.since
     and after.until == before.until
     and @opportunities == after.opportunities_at(now)
-}
-
-// The level is the target if that's in reach, as any is for the first offer. Otherwise it's a whole
-// step nearer.
-spec fn Learner.steps_to_target(self, previous: Size?, level: Size) -> Bool {
-  target = @target else return false
-  from = previous else return level == target
-  if (target - from).abs() <= @ladder.max_step {
-    level == target
-  } else {
-    level == from + (target - from).sign() * @ladder.max_step
-  }
 }
 
 // Of the offers that were open before, those that have expired are closed, and the rest are just as
