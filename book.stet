@@ -131,20 +131,23 @@ pub fn Book.set_stock(edit self, stock: Size) fails StockPromised {
   @stock = stock
 }
 
-// Brings the deadline as near to `wanted` as it can come without cutting an open offer short, and
-// returns it. So each open offer keeps its expiry, and its place in the tallies.
+// Brings the deadline as near to `wanted` as it can come without moving later or cutting an open
+// offer short, and returns it. So each open offer keeps its expiry, and its place in the tallies.
 pub fn Book.move_deadline(edit self, wanted: Moment) -> Moment {
-  proved require @lifespan.deadline is some(end) and wanted <= end
+  proved require @lifespan.deadline is not none
 
   claim @lifespan.deadline == result
-    and old @lifespan.deadline is some(before)
-    and wanted <= result <= before
   claim every _, offer in @open { offer.expires <= result }
-  claim result == wanted or any _, offer in @open { offer.expires == result }
+  claim if old @lifespan.deadline is some(before) {
+    earliest = min(wanted, before)
+    earliest <= result <= before
+      and (result == earliest or any _, offer in @open { offer.expires == result })
+  }
+
   claim identical(self, Book { ..old self, lifespan: @lifespan })
 
-  var deadline = wanted
-  if @timeline.last() is some(newest) { deadline = max(wanted, @offer_at(newest.key).expires) }
+  var deadline = @lifespan.by_deadline(wanted)
+  if @timeline.last() is some(newest) { deadline = max(deadline, @offer_at(newest.key).expires) }
   @lifespan.deadline = deadline
   deadline
 }

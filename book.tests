@@ -84,7 +84,7 @@ test "each open offer is as much evidence among others as it is alone" (
   }
 }
 
-test "offers that the close cuts short each count by the share of their own life" {
+test "offers that the deadline cuts short each count by the share of their own life" {
   var book = Book(90, 1, 30s, at_second(100))
   for made in [65, 80, 88] {
     for _ in 0..30 { _ = book.add(0, 10, at_second(made)) }
@@ -99,17 +99,17 @@ test "offers that the close cuts short each count by the share of their own life
 }
 
 test "offers with the shortest life leave no trace on one with the longest" {
-  closes = at_second(500_000_000_000)
-  var book = Book(2, 1, Duration.from_seconds(Int.max_value()), closes)
+  deadline = at_second(500_000_000_000)
+  var book = Book(2, 1, Duration.from_seconds(Int.max_value()), deadline)
   _ = book.add(0, 10, at_second(-500_000_000_000))
   for life in 1..100 {
-    book.answer(book.add(0, 10, closes - life * 1us), false, at_second(0))
+    book.answer(book.add(0, 10, deadline - life * 1us), false, at_second(0))
   }
 
   expect book.snapshot(at_second(0)).evidence[0].undecided.is_near(0.5, 1e-8)
 }
 
-// The times are in any order, and the close cuts short each offer that's made after 28 seconds.
+// The times are in any order, and the deadline cuts short each offer that's made after 28 seconds.
 test "the open offers count as the sum of the shares of their lives that have passed" (
   offers: List<(Level, i8, Bool)>,
   now: i8,
@@ -143,7 +143,7 @@ test "a no's wait runs to its decline or its expiry, and is never below 0" {
   book.answer(book.add(1, 20, at_second(50)), false, at_second(0))
   expect book.snapshot(at_second(0)).mean_wait == 10e6
 
-  // These two are cut short by the close, and are seen to have expired long after it.
+  // These two are cut short by the deadline, and are seen to have expired long after it.
   expect book.answer(
     book.add(0, 10, at_second(60)),
     each(true, false),

@@ -28,23 +28,12 @@ pub type Offer = book.Offer
 pub type NotOpen = book.NotOpen
 pub type StockPromised = book.StockPromised
 pub type NoWeightLeft = traffic.NoWeightLeft
+pub type BadClose = schedule.BadClose
 pub type Point = forecasting.Point
 pub type Forecast = forecasting.Forecast
 pub type Plan = pacing.Plan
 pub type Period = schedule.Period
 pub type Season = schedule.Season
-
-pub type BadClose = no_season | later_than_close | not_after_opening
-
-pub BadClose is Shown {
-  fn text(self) -> Text {
-    match self {
-      :no_season => "there's no season, so there's no close to move"
-      :later_than_close => "the new close can't be later than the one that stands"
-      :not_after_opening => "the new close has to be after the opening"
-    }
-  }
-}
 
 // An offer, and the forecast just after it was made.
 pub data Quote { offer: Offer, forecast: Forecast }
@@ -62,14 +51,21 @@ pub type Learner {
   pub readonly opportunities: Count,
 }
   claim @book.levels() == @ladder.prices.size
-  claim if @close() is some(closes) {
-    @book.lifespan.deadline is some(deadline) and closes <= deadline
+
+  // A sale with a season has four times that mark its end. They're all the same at first.
+  // - `ends` is the end of the last period. It never moves.
+  // - `closes` is the close, when offers and visitors stop. `move_close` brings it forward.
+  // - `deadline` is the time that every offer expires by, which `move_close` returns. An open offer
+  //   can hold it past the close.
+  // - `until` is the end of the time that the guess covers, which was the close when it was given.
+  claim if @traffic is some(traffic) {
+    periods = traffic.schedule.season.periods
+    (ends, closes) = (periods[periods.size - 1].ends, traffic.schedule.closes)
+    @deadline() is some(deadline) and closes <= deadline <= ends and closes <= traffic.until <= ends
   } else {
-    @book.lifespan.deadline is none
+    @deadline() is none
   }
-  claim if @season() is some(season) and @book.lifespan.deadline is some(deadline) {
-    deadline <= season.periods[season.periods.size - 1].ends
-  }
+
   claim @ladder.can_offer(@ladder.prices.size - 1)
   claim if @course is some(course) {
     @ladder.can_offer(course.level) and @ladder.can_offer(course.target)
@@ -98,7 +94,7 @@ pub type Learner {
   claim every pub method except [accept] { @accepted() == old @accepted() }
   claim every pub method except [set_stock] { @stock() == old @stock() }
   claim every pub method except [move_close] {
-    @close() == old @close() and @book.lifespan.deadline == old @book.lifespan.deadline
+    @close() == old @close() and @deadline() == old @deadline()
   }
 
   // No call alters an open offer, and no id is used again once its offer has closed.
@@ -120,7 +116,7 @@ pub fn Learner.new(terms: Terms, seed: Int = 0) -> Learner fails BadTerms {
       and result.ladder.leftover_value == terms.leftover_value
       and result.season() == terms.season
       and result.close() == terms.season?.periods.last()?.ends
-      and result.book.lifespan.deadline == result.close()
+      and result.deadline() == result.close()
       and result.opportunities == terms.opportunities
       and result.stock() == terms.stock
       and result.open() == 0
@@ -138,8 +134,9 @@ pub fn Learner.new(terms: Terms, seed: Int = 0) -> Learner fails BadTerms {
   check_terms(terms)
   ladder = Ladder(terms.prices, terms.max_step, terms.leftover_value)
   traffic = terms.season.map(season => Traffic(Schedule(season), terms.opportunities))
+  deadline = traffic?.schedule.closes
   Learner {
-    book: Book(terms.stock, ladder.prices.size, terms.lifetime, traffic?.schedule.closes),
+    book: Book(terms.stock, ladder.prices.size, terms.lifetime, deadline),
     ladder,
     rng: random.new(seed),
     traffic,
@@ -158,10 +155,8 @@ pub fn Learner.offer(edit self, now: Moment) -> Quote? {
       and offer.id == @book.last_id
       and @book.open.get(offer.id) == offer
       and offer.made == now
-      and offer.expires == min(
-        now + @book.lifespan.lifetime,
-        @book.lifespan.deadline else now + @book.lifespan.lifetime,
-      )
+      and offer.expires
+        == min(now + @book.lifespan.lifetime, @deadline() else now + @book.lifespan.lifetime)
       and describes(forecast.curve, @ladder)
       and just_holds(
         forecast.curve,
@@ -240,11 +235,8 @@ pub fn Learner.accept(edit self, offer: Offer, now: Moment) -> Int fails NotOpen
   // A buyer pays the price that they were shown.
   claim if succeeds { result == offer.price }
 
-  // Nothing is sold at or after the season's end, or the time that `move_close` last returned.
-  claim if succeeds and @book.lifespan.deadline is some(deadline) { now < deadline }
-  claim if succeeds and @season() is some(season) {
-    season.periods.any(period => now < period.ends)
-  }
+  // Nothing is sold at or after the deadline, which is never later than the season's end.
+  claim if succeeds and @deadline() is some(deadline) { now < deadline }
 
   claim @accepted() == old @accepted() + if succeeds { 1 } else { 0 }
   claim every other: Int {
@@ -319,9 +311,10 @@ pub fn Learner.set_stock(edit self, stock: Size, now: Moment) fails StockPromise
   @book.set_stock(stock)
 }
 
-// Brings the season's close forward, and returns the time that every offer expires by. That's later
-// than `closes` if an open offer expires later, since its buyer was promised the price until then.
-// A close that's past counts as `now`, but neither the close nor the answer ever moves later.
+// Brings the season's close forward, and returns the deadline, which every offer expires by. That's
+// later than `closes` if an open offer expires later, since its buyer was promised the price until
+// then. A close that's past counts as `now`, but neither the close nor the deadline ever moves
+// later.
 pub fn Learner.move_close(edit self, closes: Moment, now: Moment) -> Moment fails BadClose {
   // Whether the seller can close never depends on the clock.
   claim if @season() is some(season) and old @close() is some(stood) {
@@ -343,11 +336,11 @@ pub fn Learner.move_close(edit self, closes: Moment, now: Moment) -> Moment fail
 
   claim if fails { identical(self, old self) }
 
-  // No buyer loses an offer or any of its time, and only that can make the answer later.
+  // No buyer loses an offer or any of its time, and only that can hold the deadline back.
   claim identical(@book.open, old @book.open)
-  claim if succeeds and old @book.lifespan.deadline is some(before) {
+  claim if succeeds and old @deadline() is some(before) {
     earliest = min(max(closes, now), before)
-    @book.lifespan.deadline == result
+    @deadline() == result
       and earliest <= result <= before
       and (every _, offer in @book.open { offer.expires <= result })
       and (result == earliest or any _, offer in @book.open { offer.expires == result })
@@ -363,13 +356,8 @@ pub fn Learner.move_close(edit self, closes: Moment, now: Moment) -> Moment fail
   }
 
   edit traffic = @traffic else fail :no_season
-  if closes > traffic.schedule.closes { fail :later_than_close }
-  if closes <= traffic.schedule.season.opens { fail :not_after_opening }
-
-  wanted = max(closes, now)
-  traffic.move_close(min(wanted, traffic.schedule.closes))
-  deadline = @book.lifespan.deadline else panic("a season's offers have a deadline")
-  @book.move_deadline(min(wanted, deadline))
+  traffic.move_close(closes, now)
+  @book.move_deadline(max(closes, now))
 }
 
 pub fn Learner.stock(self) -> Size { @book.stock }
@@ -411,6 +399,8 @@ fn Learner.forecast_from(self, estimates: [Estimate], seen: Snapshot, now: Momen
 spec fn Learner.season(self) -> Season? { @traffic?.schedule.season }
 
 spec fn Learner.close(self) -> Moment? { @traffic?.schedule.closes }
+
+spec fn Learner.deadline(self) -> Moment? { @book.lifespan.deadline }
 
 // There's a season, and it's before its opening, or at or after the close that stands.
 spec fn Learner.is_out_of_season(self, now: Moment) -> Bool {

@@ -24,6 +24,18 @@ pub fn times_rise(season: Season) -> Bool {
   every index, period in season.periods { season.start_of(index) < period.ends }
 }
 
+pub type BadClose = no_season | later_than_close | not_after_opening
+
+pub BadClose is Shown {
+  fn text(self) -> Text {
+    match self {
+      :no_season => "there's no season, so there's no close to move"
+      :later_than_close => "the new close can't be later than the one that stands"
+      :not_after_opening => "the new close has to be after the opening"
+    }
+  }
+}
+
 // An exact amount of weight, which may include part of a period's.
 data Weight { numerator: Integer, denominator: Int }
 
@@ -71,10 +83,12 @@ pub fn Schedule.new(season: Season) -> Schedule {
   Schedule { season, closes: season.ends(), later_weights, later_busy_times }
 }
 
-pub fn Schedule.move_close(edit self, closes: Moment) {
-  proved require @season.opens < closes <= @closes
-
-  @closes = closes
+// A close that's past counts as `now`, but the close never moves later. Each refusal goes by the
+// time that was asked for, so that it doesn't depend on the clock.
+pub fn Schedule.move_close(edit self, closes: Moment, now: Moment) fails BadClose {
+  if closes > @closes { fail :later_than_close }
+  if closes <= @season.opens { fail :not_after_opening }
+  @closes = min(max(closes, now), @closes)
 }
 
 pub fn Schedule.is_open(self, now: Moment) -> Bool { @season.opens <= now < @closes }

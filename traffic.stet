@@ -1,5 +1,5 @@
 // Learns how many more people will come in a season, from a guess and from those who have come.
-import ./schedule { Schedule, Split }
+import ./schedule { BadClose, Schedule, Split }
 
 // A count of opportunities. With the visitors added to the largest guess, it can outgrow a Size.
 pub type Count = Int where it >= 0
@@ -46,10 +46,8 @@ pub fn Traffic.revise(edit self, guess: Size, now: Moment) fails NoWeightLeft {
 }
 
 // People come no faster for an early close, so the guess still covers the time that it did.
-pub fn Traffic.move_close(edit self, closes: Moment) {
-  proved require @schedule.season.opens < closes <= @schedule.closes
-
-  @schedule.move_close(closes)
+pub fn Traffic.move_close(edit self, closes: Moment, now: Moment) fails BadClose {
+  @schedule.move_close(closes, now)
 }
 
 pub fn Traffic.opportunities_at(self, now: Moment) -> Count {

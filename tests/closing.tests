@@ -46,7 +46,7 @@ test "a close that's moved before the opening turns silent offers near it into n
   expect chance == answered.forecast(at(0)).curve[0].chance
 }
 
-test "the answer is no earlier than the last open offer's expiry" {
+test "the deadline is no earlier than the last open offer's expiry" {
   var learner = Learner(usual)
   last = must_offer(edit learner, at(55))
   _ = must_offer(edit learner, at(52))
@@ -60,7 +60,7 @@ test "the answer is no earlier than the last open offer's expiry" {
   expect learner.offer(at(65)) is none
 }
 
-test "an offer that runs to the close holds the answer there until it's answered" {
+test "an offer that runs to the close holds the deadline there until it's answered" {
   var learner = Learner(usual)
   offer = must_offer(edit learner, at(95))
   now = at(each(96, 20))
@@ -69,7 +69,7 @@ test "an offer that runs to the close holds the answer there until it's answered
   expect learner.move_close(now, now) == now
 }
 
-test "an offer that has expired unseen doesn't hold the answer back" {
+test "an offer that has expired unseen doesn't hold the deadline back" {
   var learner = Learner(usual)
   _ = must_offer(edit learner, at(20))
   now = at(each(30, 40))
@@ -87,7 +87,7 @@ test "newcomers get no offer from the close that I asked for, though an open off
   expect learner.move_close(at(67), at(67)) fails :later_than_close
 }
 
-test "the count and the refusals go by my close, and offers expire by the answer" {
+test "the count and the refusals go by my close, and offers expire by the deadline" {
   var learner = Learner(Terms { ..usual, lifetime: 60m })
   first = must_offer(edit learner, at(49))
   expect learner.move_close(at(60), at(50)) == at(100)
@@ -133,7 +133,7 @@ test "a close that's past counts as the present time even if the clock then goes
   expect must_offer(edit learner, at(55)).expires == at(60)
 }
 
-test "asking again for a close that's past brings the answer forward, and leaves the close" {
+test "asking again for a close that's past brings the deadline forward, and leaves the close" {
   var learner = Learner(usual)
   offer = must_offer(edit learner, at(59))
   expect learner.move_close(at(60), at(60)) == at(69)

@@ -26,7 +26,7 @@ test "a request outside the season closes the offers that have expired, for good
   expect learner.accept(offer, at(1)) fails NotOpen { id: offer.id }
 }
 
-test "an offer expires after its lifetime or at the close, whichever is first" {
+test "an offer expires after its lifetime or at the deadline, whichever is first" {
   var learner = Learner(Terms { ..usual, stock: 5, season: season(10, [(100, 1)]) })
   expect learner.offer(at(9)) is none
   expect learner.opportunities == 1000
@@ -42,7 +42,7 @@ test "an offer expires after its lifetime or at the close, whichever is first" {
   expect learner.forecast(at(100)).expected_leftover == 4.0
 }
 
-test "a silent offer near the close turns into a no sooner" {
+test "a silent offer near the deadline turns into a no sooner" {
   var learner = Learner(Terms { ..usual, lifetime: 30m })
   for _ in 0..10 { _ = learner.accept(must_offer(edit learner, at(0)), at(0)) }
   for minute in [65, 80, 88] {

@@ -67,14 +67,14 @@ test "buyers who race the close get no sale at or after it" {
   })
 }
 
-// Waits up to two seconds, and asks to close a second later. Returns that close, and the answer.
+// Waits up to two seconds, and asks to close a second later. Returns that close, and the deadline.
 fn close_early() -> (Moment, Moment) {
   _ = tasks.sleep((1 + Sim.below(4)) * 500ms)
   now = Clock.now()
   (now + 1s, Seats.move_close(now + 1s, now))
 }
 
-test "buyers who race a move of the close get no offer from then on, and no sale from its answer" {
+test "buyers who race a move of the close get no offer from then on, nor a sale from the deadline" {
   simulate(only: [], () => {
     opens = Clock.now()
     with Seats = three_seats(Season { opens, periods: [Period { ends: opens + 1h, weight: 1 }] }) {
