@@ -28,7 +28,7 @@ pub data Snapshot {
   // The mean time that a no has held its unit, in microseconds. Until the first no, it's the
   // lifetime.
   mean_wait: F64,
-}
+} where if_declined.size == evidence.size and if_accepted.size == evidence.size
 
 // The offer has expired or been answered, or this learner never made it.
 pub data NotOpen { id: Int }
@@ -223,7 +223,6 @@ pub fn Book.expire(edit self, now: Moment) {
 
 pub fn Book.snapshot(self, now: Moment) -> Snapshot {
   claim result.evidence.size == @levels()
-  claim result.if_declined.size == @levels() and result.if_accepted.size == @levels()
 
   tallies = @tallies_at(now)
   noes = tallies.sum(tally => tally.declined)

@@ -133,7 +133,11 @@ pub fn Belief.draw(self, edit rng: Rng) -> List<Chance> {
 }
 
 // Returns the estimates that this evidence leads to.
-pub fn estimates_from(evidence: [Evidence]) -> List<Estimate> { Belief(evidence).estimates() }
+pub fn estimates_from(evidence: [Evidence]) -> List<Estimate> {
+  claim result.size == evidence.size
+
+  Belief(evidence).estimates()
+}
 
 // Returns the first cell at which the weights, which add up to 1, have reached this share.
 fn quantile(weights: [F64; cell_count], share: F64) -> Size {

@@ -30,6 +30,8 @@ pub fn make_forecast(
   outlook: Outlook,
   busy_time_left: Duration?,
 ) -> Forecast {
+  proved require estimates.size == seen.evidence.size
+
   claim result.curve.size == estimates.size
   claim every level, point in result.curve { point.chance == estimates[level].chance }
   claim just_holds(result.curve, estimates_from(seen.if_declined), estimates_from(seen.if_accepted))

@@ -387,6 +387,8 @@ fn Learner.count_request(edit self, now: Moment) -> Count {
 }
 
 fn Learner.forecast_from(self, estimates: [Estimate], seen: Snapshot, now: Moment) -> Forecast {
+  proved require estimates.size == seen.evidence.size
+
   outlook = Outlook {
     unsold: @book.unsold(),
     opportunities: @opportunities,

@@ -14,7 +14,8 @@ fn Season.start_of(self, index: Size) -> Moment {
 
 fn Season.ends(self) -> Moment { @periods[@periods.size - 1].ends }
 
-// The time that's left in a period that hasn't ended, or 0 if it has no weight.
+// Time is busy if it's in a period with a weight above 0. This returns the busy time that's left in
+// a period that hasn't ended.
 fn Season.busy_time_in(self, index: Size, now: Moment) -> Duration {
   period = @periods[index]
   if period.weight == 0 { 0s } else { period.ends - max(now, @start_of(index)) }
@@ -43,6 +44,9 @@ data Weight { numerator: Integer, denominator: Int }
 // the close. Any more is lost. They share a denominator, so only their ratios mean anything.
 pub data Split { whole: Integer, passed: Integer, left: Integer }
 
+// The total weight and the total busy time of all the periods after some period.
+data Later { weight: i128 = 0, busy_time: Duration = 0s }
+
 // A season that has been checked.
 pub type Schedule {
   pub readonly season: Season,
@@ -50,37 +54,36 @@ pub type Schedule {
   // The close that stands. Bringing it forward leaves the periods and their weights as they were.
   pub readonly closes: Moment,
 
-  // For each period, the total weight of those after it, and the total length of those of them that
-  // have any, so that a call needn't visit them.
-  later_weights: List<i128>,
-  later_busy_times: List<Duration>,
+  // The totals after each period, so that a call needn't visit the later ones.
+  later: List<Later>,
 }
   claim @season.periods.size >= 1 and times_rise(@season)
   claim @season.opens < @closes <= @season.ends()
   claim every high in 0..@season.periods.size {
     every low in 0..high { @season.periods[low].ends < @season.periods[high].ends }
   }
-  claim @later_busy_times.size == @season.periods.size
-  claim @later_weights.size == @season.periods.size
-    and every index, total in @later_weights { total == @season.weight_from(index + 1) }
+  claim @later.size == @season.periods.size and every index, later in @later {
+    later.weight == @season.weight_from(index + 1) and totals_busy_time(@later, @season, index)
+  }
 
 pub fn Schedule.new(season: Season) -> Schedule {
   require season.periods.size >= 1, times_rise(season)
 
   claim result.season == season and result.closes == season.ends()
 
-  var later_weights = List.filled(season.periods.size, i128(0))
-  var later_busy_times = List.filled(season.periods.size, 0s)
+  var later = List.filled(season.periods.size, Later {})
   for index in reverse 1..season.periods.size {
     invariant every done in index - 1..season.periods.size {
-      later_weights[done] == season.weight_from(done + 1)
+      later[done].weight == season.weight_from(done + 1) and totals_busy_time(later, season, done)
     }
 
-    later_weights[index - 1] = later_weights[index] + season.periods[index].weight
-    later_busy_times[index - 1] = later_busy_times[index] + season.busy_time_in(index, season.opens)
+    later[index - 1] = Later {
+      weight: later[index].weight + season.periods[index].weight,
+      busy_time: later[index].busy_time + season.busy_time_in(index, season.opens),
+    }
   }
 
-  Schedule { season, closes: season.ends(), later_weights, later_busy_times }
+  Schedule { season, closes: season.ends(), later }
 }
 
 // A close that's past counts as `now`, but the close never moves later. Each refusal goes by the
@@ -93,7 +96,7 @@ pub fn Schedule.move_close(edit self, closes: Moment, now: Moment) fails BadClos
 
 pub fn Schedule.is_open(self, now: Moment) -> Bool { @season.opens <= now < @closes }
 
-// Returns the open time that's left in periods of weight above 0.
+// Returns the busy time from `now` to the close.
 pub fn Schedule.busy_time_left(self, now: Moment) -> Duration {
   if now >= @closes { 0s } else { @busy_time_after(now) - @busy_time_after(@closes) }
 }
@@ -102,17 +105,12 @@ pub fn Schedule.has_weight_left(self, now: Moment) -> Bool {
   // There's more weight after `now` than after the close.
   claim result == not @weight_after(@closes).is_at_least(@weight_after(now))
 
-  if now >= @closes {
-    proof weight_never_grows(self, @closes, now)
-    return false
-  }
-
-  whole = @split(now, now, @closes, @closes).whole
-  proof gap_shows_order(@weight_after(now), @weight_after(@closes), whole.value())
-  not whole.is_zero()
+  proof weight_never_grows(self, min(now, @closes), max(now, @closes))
+  @busy_time_left(now) > 0s
 }
 
-// Splits the weight from `since` to `until` at the two times between them.
+// Splits the weight from `since` to `until` at the two times between them. The part from `since` to
+// `now` has passed, and the part from `now` to `closes` is left.
 pub fn Schedule.split(self, since: Moment, now: Moment, closes: Moment, until: Moment) -> Split {
   proved require since <= now <= closes <= until
 
@@ -128,25 +126,38 @@ pub fn Schedule.split(self, since: Moment, now: Moment, closes: Moment, until: M
   proof weight_never_grows(self, since, now)
   proof weight_never_grows(self, now, closes)
   proof weight_never_grows(self, closes, until)
-  differences(@weight_after(since), @weight_after(now), @weight_after(closes), @weight_after(until))
+  split_between(
+    @weight_after(since),
+    @weight_after(now),
+    @weight_after(closes),
+    @weight_after(until),
+  )
 }
 
-// Returns a − d, a − b and b − c.
-fn differences(a: Weight, b: Weight, c: Weight, d: Weight) -> Split {
-  proved require a.denominator > 0, b.denominator > 0, c.denominator > 0, d.denominator > 0
-  proved require a.is_at_least(b), b.is_at_least(c), c.is_at_least(d)
+// Takes the weight that's still to come at each of `split`'s four times. The weight between two
+// times is the difference of theirs, which is exact over the product of all four denominators.
+fn split_between(since: Weight, now: Weight, closes: Weight, until: Weight) -> Split {
+  proved require since.denominator > 0, now.denominator > 0
+  proved require closes.denominator > 0, until.denominator > 0
+  proved require since.is_at_least(now), now.is_at_least(closes), closes.is_at_least(until)
 
-  spec denominator = a.denominator * b.denominator * c.denominator * d.denominator
+  spec denominator = since.denominator * now.denominator * closes.denominator * until.denominator
 
-  claim a.exceeds_by(d, result.whole.value(), denominator)
-  claim a.exceeds_by(b, result.passed.value(), denominator)
-  claim b.exceeds_by(c, result.left.value(), denominator)
+  claim since.exceeds_by(until, result.whole.value(), denominator)
+  claim since.exceeds_by(now, result.passed.value(), denominator)
+  claim now.exceeds_by(closes, result.left.value(), denominator)
 
   claim result.passed.value() >= 0 and 0 <= result.left.value() <= result.whole.value()
 
-  (first, second) = (a.scaled_by(b, c, d), b.scaled_by(a, c, d))
-  (third, fourth) = (c.scaled_by(a, b, d), d.scaled_by(a, b, c))
-  Split { whole: first.sub(fourth), passed: first.sub(second), left: second.sub(third) }
+  after_since = since.scaled_by(now, closes, until)
+  after_now = now.scaled_by(since, closes, until)
+  after_close = closes.scaled_by(since, now, until)
+  after_until = until.scaled_by(since, now, closes)
+  Split {
+    whole: after_since.sub(after_until),
+    passed: after_since.sub(after_now),
+    left: after_now.sub(after_close),
+  }
 }
 
 // Returns this weight's numerator over the product of all four denominators.
@@ -178,19 +189,18 @@ fn Schedule.weight_after(self, now: Moment) -> Weight {
   starts = @season.start_of(index)
   length = (period.ends - starts).micros()
   left = (period.ends - max(now, starts)).micros()
-  later = Integer.from_i128(@later_weights[index]).mul_int(length)
+  later = Integer.from_i128(@later[index].weight).mul_int(length)
   Weight {
     numerator: later.add(Integer.from_int(period.weight).mul_int(left)),
     denominator: length,
   }
 }
 
-// Returns the time that's still to come in periods of weight above 0, even after a close that was
-// brought forward.
+// Returns the busy time that's still to come, even after a close that was brought forward.
 fn Schedule.busy_time_after(self, now: Moment) -> Duration {
   index = @periods_ended(now)
   if index == @season.periods.size { return 0s }
-  @season.busy_time_in(index, now) + @later_busy_times[index]
+  @season.busy_time_in(index, now) + @later[index].busy_time
 }
 
 fn Schedule.periods_ended(self, now: Moment) -> Size {
@@ -205,6 +215,18 @@ spec fn Season.weight_from(self, index: Int) -> Int {
   @periods[index..].sum(period => period.weight)
 }
 
+// Each total is the next one plus the next period's own, and no busy time comes after the last.
+spec fn totals_busy_time(later: [Later], season: Season, index: Int) -> Bool {
+  later[index].busy_time <= season.ends() - season.periods[index].ends
+    and later[index].busy_time
+      == if index + 1 == later.size {
+        0s
+      } else {
+        later[index + 1].busy_time + season.busy_time_in(index + 1, season.opens)
+      }
+    and later[index].busy_time >= 0s
+}
+
 // The weight after `from`, less the weight after `to`, is exactly this fraction.
 spec fn Schedule.weighs(self, from: Moment, to: Moment, numerator: Int, denominator: Int) -> Bool {
   @weight_after(from).exceeds_by(@weight_after(to), numerator, denominator)
@@ -215,40 +237,128 @@ spec fn Weight.exceeds_by(self, other: Weight, numerator: Int, denominator: Int)
   numerator * @denominator * other.denominator == excess * denominator
 }
 
+// How far this is above a whole weight, over its own denominator.
+spec fn Weight.excess_over(self, whole: Int) -> Int { @numerator.value() - whole * @denominator }
+
 spec fn Weight.is_at_least(self, other: Weight) -> Bool {
   other.numerator.value() * @denominator <= @numerator.value() * other.denominator
 }
 
-// The weight that's still to come never grows with time.
-pub proof fn weight_never_grows(schedule: Schedule, early: Moment, late: Moment) {
+// The weight that's still to come never grows with time, and it falls just when some busy time
+// passes.
+proof fn weight_never_grows(schedule: Schedule, early: Moment, late: Moment) {
   require early <= late
 
   spec before = schedule.weight_after(early)
   spec after = schedule.weight_after(late)
 
   claim before.is_at_least(after)
+  claim schedule.busy_time_after(early) >= schedule.busy_time_after(late)
+  claim after.is_at_least(before)
+    == (schedule.busy_time_after(early) == schedule.busy_time_after(late))
 
   (first, second) = (schedule.periods_ended(early), schedule.periods_ended(late))
-  if second == schedule.season.periods.size { return }
+  if first == schedule.season.periods.size { return }
   if first == second {
     prove after.denominator == before.denominator
     prove after.numerator.value() <= before.numerator.value()
+    prove (after.numerator.value() == before.numerator.value())
+      == (schedule.busy_time_after(early) == schedule.busy_time_after(late))
     return
   }
 
-  // The weight from the start of the later period lies between the two.
-  between = schedule.season.weight_from(second)
-  prove between * before.denominator <= before.numerator.value()
+  // It holds to the end of the first period, over the whole ones between, and into the second.
+  holds_to_end_of_period(schedule, early)
+  holds_over_whole_periods(schedule, first, second - 1)
+  holds_from_start_of_period(schedule, late)
+  joins_up(before, schedule.later[first].weight, schedule.later[second - 1].weight, after)
+}
 
-  // What's left of that period weighs no more than all of it.
-  period = schedule.season.periods[second]
-  left = (period.ends - late).micros()
-  later = schedule.season.weight_from(second + 1)
-  prove between == period.weight + later
+proof fn holds_to_end_of_period(schedule: Schedule, now: Moment) {
+  require schedule.periods_ended(now) < schedule.later.size
 
-  // The weight after `late` is that of the later periods, and of the part of this one that's left.
-  prove after.numerator.value() == later * after.denominator + period.weight * left
-  prove after.numerator.value() <= between * after.denominator
+  spec at_end = schedule.later[schedule.periods_ended(now)]
+  spec weight = schedule.weight_after(now)
+
+  claim weight.excess_over(at_end.weight) >= 0 and schedule.busy_time_after(now) >= at_end.busy_time
+  claim (weight.excess_over(at_end.weight) == 0)
+    == (schedule.busy_time_after(now) == at_end.busy_time)
+}
+
+proof fn holds_over_whole_periods(schedule: Schedule, first: Int, last: Int) {
+  require 0 <= first <= last < schedule.later.size
+
+  spec before = schedule.later[first]
+  spec after = schedule.later[last]
+
+  claim before.weight >= after.weight and before.busy_time >= after.busy_time
+  claim (before.weight == after.weight) == (before.busy_time == after.busy_time)
+
+  if first < last { holds_over_whole_periods(schedule, first + 1, last) }
+}
+
+proof fn holds_from_start_of_period(schedule: Schedule, now: Moment) {
+  require schedule.periods_ended(now) > 0
+
+  spec index = schedule.periods_ended(now)
+  spec at_start = schedule.later[index - 1]
+  spec weight = schedule.weight_after(now)
+
+  claim weight.excess_over(at_start.weight) <= 0
+    and schedule.busy_time_after(now) <= at_start.busy_time
+  claim (weight.excess_over(at_start.weight) == 0)
+    == (schedule.busy_time_after(now) == at_start.busy_time)
+
+  period = schedule.season.periods.get(index) else return
+
+  // The two weights differ by the part of this period that has passed.
+  later = schedule.season.weight_from(index + 1)
+  left = (period.ends - now).micros()
+  passed = (now - schedule.season.start_of(index)).micros()
+  prove at_start.weight == period.weight + later
+  prove weight.denominator == passed + left
+  prove weight.numerator.value() == later * weight.denominator + period.weight * left
+  prove weight.excess_over(at_start.weight) == -period.weight * passed
+  prove passed >= 0
+  prove weight.excess_over(at_start.weight) <= 0
+  prove (weight.excess_over(at_start.weight) == 0) == (period.weight == 0 or passed == 0)
+
+  // So do the busy times, if it has any weight.
+  prove totals_busy_time(schedule.later, schedule.season, index)
+  prove totals_busy_time(schedule.later, schedule.season, index - 1)
+  prove at_start.busy_time.micros() - schedule.busy_time_after(now).micros()
+    == if period.weight == 0 { 0 } else { passed }
+}
+
+// If before ≥ high ≥ low ≥ after, then the outer two are equal just when all four are.
+proof fn joins_up(before: Weight, high: Int, low: Int, after: Weight) {
+  require before.denominator > 0, after.denominator > 0
+  require before.excess_over(high) >= 0, high >= low, after.excess_over(low) <= 0
+
+  claim before.is_at_least(after)
+  claim after.is_at_least(before)
+    == (before.excess_over(high) == 0 and high == low and after.excess_over(low) == 0)
+}
+
+// The weight from now to the close is all left, and there's some just when `has_weight_left` says
+// so.
+pub proof fn fresh_guess_is_all_left(schedule: Schedule, now: Moment) {
+  claim if now < schedule.closes {
+    parts = schedule.split(now, now, schedule.closes, schedule.closes)
+    parts.passed.value() == 0
+      and parts.left.value() == parts.whole.value()
+      and (parts.whole.value() > 0) == schedule.has_weight_left(now)
+  } else {
+    not schedule.has_weight_left(now)
+  }
+
+  if now >= schedule.closes { return }
+  parts = schedule.split(now, now, schedule.closes, schedule.closes)
+  gap_shows_order(
+    schedule.weight_after(now),
+    schedule.weight_after(schedule.closes),
+    parts.whole.value(),
+  )
 }
 
 // One weight is above another just when the gap that `split` finds between them isn't 0.

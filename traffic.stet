@@ -1,5 +1,5 @@
 // Learns how many more people will come in a season, from a guess and from those who have come.
-import ./schedule { BadClose, Schedule, Split }
+import ./schedule { BadClose, Schedule, Split, fresh_guess_is_all_left }
 
 // A count of opportunities. With the visitors added to the largest guess, it can outgrow a Size.
 pub type Count = Int where it >= 0
@@ -43,6 +43,7 @@ pub fn Traffic.revise(edit self, guess: Size, now: Moment) fails NoWeightLeft {
   @since = now
   @until = @schedule.closes
   @visitors = 0
+  proof fresh_guess_is_all_left(@schedule, now)
 }
 
 // People come no faster for an early close, so the guess still covers the time that it did.
