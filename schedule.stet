@@ -1,4 +1,6 @@
 // When a sale is open, and how its traffic is spread over that time.
+part schedule_proofs
+
 import big { Integer }
 
 // A period starts where the one before it ends. Its weight is its share of the season's traffic,
@@ -101,6 +103,7 @@ pub fn Schedule.busy_time_left(self, now: Moment) -> Duration {
   if now >= @closes { 0s } else { @busy_time_after(now) - @busy_time_after(@closes) }
 }
 
+// Some weight is left before the close just when some busy time is.
 pub fn Schedule.has_weight_left(self, now: Moment) -> Bool {
   // There's more weight after `now` than after the close.
   claim result == not @weight_after(@closes).is_at_least(@weight_after(now))
@@ -215,16 +218,14 @@ spec fn Season.weight_from(self, index: Int) -> Int {
   @periods[index..].sum(period => period.weight)
 }
 
-// Each total is the next one plus the next period's own, and no busy time comes after the last.
+// The busy time after a period is the next period's own plus what's after that. It fits in the rest
+// of the season, so the sum is never clamped.
 spec fn totals_busy_time(later: [Later], season: Season, index: Int) -> Bool {
-  later[index].busy_time <= season.ends() - season.periods[index].ends
-    and later[index].busy_time
-      == if index + 1 == later.size {
-        0s
-      } else {
-        later[index + 1].busy_time + season.busy_time_in(index + 1, season.opens)
-      }
-    and later[index].busy_time >= 0s
+  total = later[index].busy_time
+  next = index + 1
+  if next == later.size { return total == 0s }
+  0s <= total <= season.ends() - season.periods[index].ends
+    and total == later[next].busy_time + season.busy_time_in(next, season.opens)
 }
 
 // The weight after `from`, less the weight after `to`, is exactly this fraction.
@@ -237,134 +238,6 @@ spec fn Weight.exceeds_by(self, other: Weight, numerator: Int, denominator: Int)
   numerator * @denominator * other.denominator == excess * denominator
 }
 
-// How far this is above a whole weight, over its own denominator.
-spec fn Weight.excess_over(self, whole: Int) -> Int { @numerator.value() - whole * @denominator }
-
 spec fn Weight.is_at_least(self, other: Weight) -> Bool {
   other.numerator.value() * @denominator <= @numerator.value() * other.denominator
-}
-
-// The weight that's still to come never grows with time, and it falls just when some busy time
-// passes.
-proof fn weight_never_grows(schedule: Schedule, early: Moment, late: Moment) {
-  require early <= late
-
-  spec before = schedule.weight_after(early)
-  spec after = schedule.weight_after(late)
-
-  claim before.is_at_least(after)
-  claim schedule.busy_time_after(early) >= schedule.busy_time_after(late)
-  claim after.is_at_least(before)
-    == (schedule.busy_time_after(early) == schedule.busy_time_after(late))
-
-  (first, second) = (schedule.periods_ended(early), schedule.periods_ended(late))
-  if first == schedule.season.periods.size { return }
-  if first == second {
-    prove after.denominator == before.denominator
-    prove after.numerator.value() <= before.numerator.value()
-    prove (after.numerator.value() == before.numerator.value())
-      == (schedule.busy_time_after(early) == schedule.busy_time_after(late))
-    return
-  }
-
-  // It holds to the end of the first period, over the whole ones between, and into the second.
-  holds_to_end_of_period(schedule, early)
-  holds_over_whole_periods(schedule, first, second - 1)
-  holds_from_start_of_period(schedule, late)
-  joins_up(before, schedule.later[first].weight, schedule.later[second - 1].weight, after)
-}
-
-proof fn holds_to_end_of_period(schedule: Schedule, now: Moment) {
-  require schedule.periods_ended(now) < schedule.later.size
-
-  spec at_end = schedule.later[schedule.periods_ended(now)]
-  spec weight = schedule.weight_after(now)
-
-  claim weight.excess_over(at_end.weight) >= 0 and schedule.busy_time_after(now) >= at_end.busy_time
-  claim (weight.excess_over(at_end.weight) == 0)
-    == (schedule.busy_time_after(now) == at_end.busy_time)
-}
-
-proof fn holds_over_whole_periods(schedule: Schedule, first: Int, last: Int) {
-  require 0 <= first <= last < schedule.later.size
-
-  spec before = schedule.later[first]
-  spec after = schedule.later[last]
-
-  claim before.weight >= after.weight and before.busy_time >= after.busy_time
-  claim (before.weight == after.weight) == (before.busy_time == after.busy_time)
-
-  if first < last { holds_over_whole_periods(schedule, first + 1, last) }
-}
-
-proof fn holds_from_start_of_period(schedule: Schedule, now: Moment) {
-  require schedule.periods_ended(now) > 0
-
-  spec index = schedule.periods_ended(now)
-  spec at_start = schedule.later[index - 1]
-  spec weight = schedule.weight_after(now)
-
-  claim weight.excess_over(at_start.weight) <= 0
-    and schedule.busy_time_after(now) <= at_start.busy_time
-  claim (weight.excess_over(at_start.weight) == 0)
-    == (schedule.busy_time_after(now) == at_start.busy_time)
-
-  period = schedule.season.periods.get(index) else return
-
-  // The two weights differ by the part of this period that has passed.
-  later = schedule.season.weight_from(index + 1)
-  left = (period.ends - now).micros()
-  passed = (now - schedule.season.start_of(index)).micros()
-  prove at_start.weight == period.weight + later
-  prove weight.denominator == passed + left
-  prove weight.numerator.value() == later * weight.denominator + period.weight * left
-  prove weight.excess_over(at_start.weight) == -period.weight * passed
-  prove passed >= 0
-  prove weight.excess_over(at_start.weight) <= 0
-  prove (weight.excess_over(at_start.weight) == 0) == (period.weight == 0 or passed == 0)
-
-  // So do the busy times, if it has any weight.
-  prove totals_busy_time(schedule.later, schedule.season, index)
-  prove totals_busy_time(schedule.later, schedule.season, index - 1)
-  prove at_start.busy_time.micros() - schedule.busy_time_after(now).micros()
-    == if period.weight == 0 { 0 } else { passed }
-}
-
-// If before ≥ high ≥ low ≥ after, then the outer two are equal just when all four are.
-proof fn joins_up(before: Weight, high: Int, low: Int, after: Weight) {
-  require before.denominator > 0, after.denominator > 0
-  require before.excess_over(high) >= 0, high >= low, after.excess_over(low) <= 0
-
-  claim before.is_at_least(after)
-  claim after.is_at_least(before)
-    == (before.excess_over(high) == 0 and high == low and after.excess_over(low) == 0)
-}
-
-// The weight from now to the close is all left, and there's some just when `has_weight_left` says
-// so.
-pub proof fn fresh_guess_is_all_left(schedule: Schedule, now: Moment) {
-  claim if now < schedule.closes {
-    parts = schedule.split(now, now, schedule.closes, schedule.closes)
-    parts.passed.value() == 0
-      and parts.left.value() == parts.whole.value()
-      and (parts.whole.value() > 0) == schedule.has_weight_left(now)
-  } else {
-    not schedule.has_weight_left(now)
-  }
-
-  if now >= schedule.closes { return }
-  parts = schedule.split(now, now, schedule.closes, schedule.closes)
-  gap_shows_order(
-    schedule.weight_after(now),
-    schedule.weight_after(schedule.closes),
-    parts.whole.value(),
-  )
-}
-
-// One weight is above another just when the gap that `split` finds between them isn't 0.
-proof fn gap_shows_order(a: Weight, b: Weight, gap: Int) {
-  require a.denominator > 0, b.denominator > 0, gap >= 0
-  require a.exceeds_by(b, gap, a.denominator * a.denominator * b.denominator * b.denominator)
-
-  claim (gap == 0) == b.is_at_least(a)
 }
