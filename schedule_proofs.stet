@@ -52,7 +52,16 @@ proof fn holds_over_whole_periods(schedule: Schedule, first: Int, last: Int) {
   claim before.weight >= after.weight and before.busy_time >= after.busy_time
   claim (before.weight == after.weight) == (before.busy_time == after.busy_time)
 
-  if first < last { holds_over_whole_periods(schedule, first + 1, last) }
+  if first == last { return }
+  holds_over_whole_periods(schedule, first + 1, last)
+
+  // The first of those periods adds to both totals, or to neither.
+  (period, rest) = (schedule.season.periods[first + 1], schedule.later[first + 1])
+  prove before.weight == rest.weight + period.weight
+  prove totals_busy_time(schedule.later, schedule.season, first)
+  prove totals_busy_time(schedule.later, schedule.season, first + 1)
+  prove before.busy_time >= rest.busy_time
+  prove (before.busy_time == rest.busy_time) == (period.weight == 0)
 }
 
 proof fn holds_from_start_of_period(schedule: Schedule, now: Moment) {
