@@ -39,4 +39,4 @@ None.
 - A count that ends in exactly a half is rounded up.
 - Before the time that a revised guess was given, `s` is 0. If a guess covers no weight, every request counts 0 opportunities, whatever its time.
 - I can move the close any number of times, also before the opening, and to the close that stands. The deadline stays where it is when the open offers are answered, until I move the close again.
-- People come no faster for an early close: the guess still covers the weight that it did, and the traffic after the close is lost.
+- Moving the close keeps the weights and what's been learned. People come no faster for it, so the guess still covers the weight that it did, and the traffic after the close is lost.

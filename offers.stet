@@ -180,7 +180,8 @@ pub fn Learner.offer(edit self, now: Moment) -> Quote? {
   }
 
   // The price heads for its target by whole steps. It keeps that target until it gets there or has
-  // followed it for five offers, and then the next offer chooses afresh.
+  // followed it for five offers, and then the next offer chooses afresh. The comment on
+  // `max_offers_on_target` says why this spells out the 5.
   claim if result is not none and @course is some(after) {
     after.is_step_from((old @course)?.level, @ladder.max_step)
   }
